@@ -1,0 +1,33 @@
+fn state_of_receipt(text: Str) -> SectionState { section_state(text.lines(), "Receipt") }
+
+test "a section with text under its heading is filled" {
+  expect state_of_receipt("## Receipt\nAttached.") == :filled
+  expect state_of_receipt("Dear all\n## Receipt\n\n\n#1042\n## Other\n") == :filled
+  expect state_of_receipt("\u{feff}##  Receipt \r\n\r\n領収書\r\n") == :filled
+}
+
+test "only a heading with the exact title starts the section" {
+  text =
+    each("", "Receipt\nx", "##Receipt\nx", "### Receipt\nx", " ## Receipt\nx", "## Receipts\nx")
+  expect state_of_receipt(text) == :missing
+}
+
+test "text that can't be seen isn't a body" {
+  body =
+    each("", " \t", "\r", "\u{a0}\u{3000}", "\u{200b}\u{feff}\u{ad}", "\u{0}\u{1b}", "\u{3164}")
+  expect state_of_receipt("## Receipt\n{body}\n") == :empty
+}
+
+test "text in another section isn't a body" {
+  expect state_of_receipt("Before\n## Receipt\n\n## Other\nAfter") == :empty
+}
+
+test "a section that's repeated needs a body each time" {
+  expect state_of_receipt("## Receipt\nx\n## Receipt\n") == :empty
+  expect state_of_receipt("## Receipt\n## Receipt\nx") == :empty
+  expect state_of_receipt("## Receipt\nx\n## Receipt\ny") == :filled
+}
+
+test "filled sections are listed once each, in order" {
+  expect filled_sections("top\n## B\nx\n## Empty\n## A\ny\n## B\nz".lines()) == ["B", "A"]
+}
