@@ -1,0 +1,46 @@
+// What each card network asks of a rebuttal, as rules.json gives it.
+import json { Json }
+import unicode
+
+// A title has to read back from its heading, or no letter could supply it.
+pub type Title = Text where is_title(it), "must be one line of text, with no spaces around it"
+pub type Titles = List<Title> where are_titles(it), "must list at least one section, each once"
+pub type Days = Int where it >= 0
+pub type ByteLimit = Int where it >= 1
+
+pub data Reason { title: Text, response_days: Days, sections: Titles }
+pub data Network { max_bytes: ByteLimit, reasons: Map<Text, Reason> }
+pub data Rulebook { networks: Map<Text, Network> }
+
+Rulebook is Json
+
+// What a letter for one reason code has to satisfy.
+pub data Requirements { reason: Reason, max_bytes: ByteLimit }
+
+fn is_title(text: Str) -> Bool {
+  not text.is_blank() and not text.has_controls() and unicode.trim(text) == text
+}
+
+fn are_titles(titles: [Title]) -> Bool {
+  not titles.is_empty() and Set.of(titles).size == titles.size
+}
+
+// Unknown names are refused, so that a misspelled rule can't go unnoticed.
+pub fn parse(source: [u8]) -> Rulebook { json.decode_strict<Rulebook>(source) }
+
+pub type LookupError = unknown_network(Text) | unknown_reason(network: Text, code: Text)
+
+pub LookupError is Shown {
+  fn text(self) -> LogLine {
+    match self {
+      :unknown_network(name) => "there is no network {name}"
+      :unknown_reason(network, code) => "the network {network} has no reason code {code}"
+    }
+  }
+}
+
+pub fn Rulebook.requirements(self, network_name: Str, code: Str) -> Requirements {
+  network = @networks.get(network_name) else fail LookupError.unknown_network(network_name)
+  reason = network.reasons.get(code) else fail LookupError.unknown_reason(network_name, code)
+  Requirements { reason, max_bytes: network.max_bytes }
+}
