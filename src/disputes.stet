@@ -1,0 +1,53 @@
+// The merchant's disputes, as disputes.csv gives them.
+import csv
+import time
+
+// The fields after `opened` are the order's details. They're only copied into the letter, so they
+// stay as the merchant wrote them, and are empty if they aren't known.
+pub data Dispute {
+  id: Text,
+  network: Text,
+  reason_code: Text,
+  opened: time.Date,
+  order: Text = "",
+  order_date: Text = "",
+  customer: Text = "",
+  amount: Text = "",
+  items: Text = "",
+  shipped_to: Text = "",
+  tracking: Text = "",
+}
+
+Dispute is csv.Csv
+
+pub type LookupError = no_id_column | unknown(Text) | listed_twice(Text)
+
+pub LookupError is Shown {
+  fn text(self) -> LogLine {
+    match self {
+      :no_id_column => "there is no id column"
+      :unknown(id) => "there is no dispute {id}"
+      :listed_twice(id) => "dispute {id} is listed more than once"
+    }
+  }
+}
+
+// Only the dispute's own row is converted, so a bad date in another doesn't make this one late.
+pub fn find(source: Str, id: Str) -> Dispute {
+  options = csv.RecordOptions {
+    allow_missing: ["order", "order_date", "customer", "amount", "items", "shipped_to", "tracking"],
+    trim_cells: true,
+  }
+
+  var rows = csv.named_reader(source, ',')
+  rows.rename_columns(name => name.trim().lower_ascii())
+  var found: Dispute? = none
+  while rows.next() {
+    row_id = rows.get("id") else fail LookupError.no_id_column
+    if row_id.trim() != id { continue }
+    if found is not none { fail LookupError.listed_twice(id) }
+    found = rows.decode<Dispute>(options)
+  }
+
+  found else fail LookupError.unknown(id)
+}

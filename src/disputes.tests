@@ -1,0 +1,27 @@
+const header = "id,network,reason_code,opened"
+
+test "a dispute is found among others, with the details that are known" {
+  source = "\u{feff}ID, Network,reason_code,opened,customer,private_note\r\n"
+    + "D1,red,13.1,not a date,,\r\n"
+    + "D2 , red,13.10,2027-01-05,\"Lee, Ann\",rude\r\n"
+  expect find(source, "D2") == Dispute {
+    id: "D2",
+    network: "red",
+    reason_code: "13.10",
+    opened: time.Date { year: 2027, month: 1, day: 5 },
+    customer: "Lee, Ann",
+  }
+}
+
+test "a dispute has to be listed exactly once" {
+  source = "{header}\nD1,red,1,2027-01-05\nD1,red,1,2027-02-05\n"
+  expect find(source, "D") fails LookupError.unknown("D")
+  expect find(source, "D1") fails LookupError.listed_twice("D1")
+  expect find("case,network\nD1,red\n", "D1") fails LookupError.no_id_column
+}
+
+test "an opening date is never guessed" {
+  opened = each("", "2027-02-30", "01/05/2027")
+  expect find("{header}\nD1,red,1,{opened}\n", "D1") fails csv.RecordError { column: "opened", .. }
+  expect find("id,network,reason_code\nD1,red,1\n", "D1") fails csv.RecordError { .. }
+}
