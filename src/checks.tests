@@ -1,0 +1,80 @@
+fn date(text: Str) -> time.Date { time.Date.parse(text) else panic("that's a date") }
+
+fn case_with(
+  opened: Str = "2027-01-01",
+  days: rulebook.Days = 30,
+  limit: rulebook.ByteLimit = 999,
+) -> Case {
+  reason = rulebook.Reason { title: "Not received", response_days: days, sections: ["A", "B"] }
+  Case {
+    dispute: Dispute { id: "D1", network: "red", reason_code: "1", opened: date(opened) },
+    rules: Requirements { reason, max_bytes: limit },
+  }
+}
+
+const complete = "## A\né\n## B\né\n"  // This is 14 characters, and 16 bytes.
+
+test "the limit counts bytes, and a letter may reach it" {
+  today = date("2027-01-02")
+  expect case_with(limit: 16).problems(complete, today) == []
+  expect case_with(limit: 15).problems(complete, today) == [:oversized(16, 15)]
+}
+
+table Period  | opened: Str  | days: rulebook.Days | last_day: Str | next_day: Str {
+  same_day    | "2027-01-01" | 0                   | "2027-01-01"  | "2027-01-02"
+  to_sunday   | "2027-01-01" | 30                  | "2027-01-31"  | "2027-02-01"
+  new_year    | "2026-12-20" | 20                  | "2027-01-09"  | "2027-01-10"
+  leap_year   | "2028-02-20" | 10                  | "2028-03-01"  | "2028-03-02"
+  common_year | "2027-02-20" | 10                  | "2027-03-02"  | "2027-03-03"
+}
+
+test "the deadline is counted in calendar days, and its last day counts" {
+  period = each(Period.all)
+  case = case_with(period.opened, period.days)
+  expect case.problems(complete, date(period.last_day)) == []
+  expect case.problems(complete, date(period.next_day)) == [:late(date(period.last_day))]
+}
+
+test "a deadline or an opening date far in the future isn't late" {
+  expect case_with(days: Int.max_value()).problems(complete, date("9999-12-31")) == []
+  expect case_with("9999-12-31").problems(complete, date("2027-01-01")) == []
+}
+
+test "every problem is listed at once" {
+  expect case_with(limit: 4).problems("## B\n", date("2027-03-01")).map(found => found.message())
+    == [
+      `the section "## A" is missing`,
+      `the section "## B" is empty`,
+      "the letter is 5 bytes, and the network's limit is 4",
+      "the response deadline was 2027-01-31",
+    ]
+}
+
+table Line      | text: Str   | heads: Str? | is_body: Bool {
+  heading_a     | "## A"      | "A"         | false
+  heading_b     | "## B "     | "B"         | false
+  heading_extra | "## Extra"  | "Extra"     | false
+  prose         | "A"         | none        | true
+  blank         | ""          | none        | false
+  invisible     | " \u{200b}" | none        | false
+}
+
+test "the sections' problems match a simple model" (lines: List<Line>, uses_crlf: Bool) {
+  var sections = List<(Str, Bool)>()
+  for line in lines {
+    if line.heads is some(title) { sections.push((title, false)) }
+    if line.is_body and sections.size > 0 { sections[sections.size - 1].1 = true }
+  }
+
+  var expected = List<Problem>()
+  for title in ["A", "B"] {
+    if sections.has((title, false)) {
+      expected.push(:empty_section(title))
+    } else if not sections.has((title, true)) {
+      expected.push(:missing_section(title))
+    }
+  }
+
+  text = lines.map(line => line.text).join(if uses_crlf { "\r\n" } else { "\n" })
+  expect case_with(limit: Int.max_value()).problems(text, date("2027-01-02")) == expected
+}
