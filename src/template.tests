@@ -1,0 +1,40 @@
+import time
+import ./disputes { Dispute }
+import ./rulebook { Reason, Requirements }
+
+fn case_for(customer: Str) -> Case {
+  opened = time.Date { year: 2027, month: 1, day: 5 }
+  reason = Reason { title: "Not received", response_days: 30, sections: ["Receipt", "Delivery"] }
+  Case {
+    dispute: Dispute {
+      id: "D1",
+      network: "red",
+      reason_code: "13.1",
+      opened,
+      order: "1042",
+      customer,
+    },
+    rules: Requirements { reason, max_bytes: 500 },
+  }
+}
+
+test "the template has the known details, and a heading for each piece of evidence" {
+  expect build(case_for("Ann Lee"))
+    == "# Chargeback rebuttal\n\n"
+      + "Dispute: D1\nNetwork: red\nReason: 13.1 (Not received)\nOpened: 2027-01-05\n"
+      + "Order: 1042\nCustomer: Ann Lee\n"
+      + "\n## Receipt\n\n\n## Delivery\n\n"
+}
+
+test "a customer's name can't forge a section" {
+  text = build(case_for("Ann\r\n## Receipt\nforged\u{1b}"))
+  expect text.contains("\nCustomer: Ann ## Receipt forged\n")
+}
+
+test "an untouched template has every required section, and no evidence" (case: Case) {
+  text = build(case)
+  lines = text.lines()
+  expect lines.filter_map(line => letter.heading_title(line)).map(title => "{title}")
+    == case.rules.reason.sections
+  expect letter.filled_sections(lines).is_empty()
+}
