@@ -1,0 +1,74 @@
+// The queue of letters that are waiting to be submitted, with one file in queue/ for each dispute.
+import io
+import json { Json }
+import system
+import time
+import zone
+import ./checks { Case, Problem }
+import ./letter
+
+// The letter and its record share a file, so a crash can't leave one without the other.
+pub data Submission {
+  dispute: Text,
+  network: Text,
+  reason_code: Text,
+  queued_on: time.Date,
+  sections_supplied: List<Text>,
+  letter: Text,
+}
+
+Submission is Json { is_saved = true }
+
+pub type Outcome = queued(Submission) | refused(List<Problem>)
+
+pub fn path(case: Case) -> Path { "queue/{case.dispute.file_name()}.json" }
+
+pub fn is_queued(case: Case) -> Bool { io.exists(path(case)) }
+
+pub fn today() -> time.Date { zone.local(system.time_zone()).to_local(Clock.now()).date }
+
+spec fn records(submission: Submission, case: Case, text: Str) -> Bool {
+  submission.dispute == case.dispute.id and submission.letter == text and every title: Text {
+    submission.sections_supplied.has(title)
+      == letter.is_filled_before(text.lines(), title, text.lines().size)
+  }
+}
+
+// Queues the letter if it passes. The date is read here, since editing can run past the deadline.
+pub fn submit(case: Case, text: Str) -> Outcome {
+  claim before write(_, submission) {
+    records(submission, case, text)
+      and last today returned day
+      and checks.may_queue(case, text, day)
+  }
+
+  claim if succeeds { (result is :queued(_)) == (write returned _) }
+  claim if succeeds and result is :refused(_) {
+    last today returned day and not checks.may_queue(case, text, day)
+  }
+
+  io.make_folders("queue")
+  queued_on = today()
+  problems = case.problems(text, queued_on)
+  if not problems.is_empty() { return :refused(problems) }
+
+  submission = Submission {
+    dispute: case.dispute.id,
+    network: case.dispute.network,
+    reason_code: case.dispute.reason_code,
+    queued_on,
+    sections_supplied: letter.filled_sections(text.lines()),
+    letter: text,
+  }
+
+  write(path(case), submission)
+  :queued(submission)
+}
+
+// This doesn't wait for another writer, since the deadline could pass meanwhile.
+fn write(file: Path, submission: Submission) {
+  claim before io.save_new(_, contents, _) { json.try_decode<Submission>(contents) == submission }
+  claim if succeeds { io.save_new returned _ }
+
+  io.save_new(file, json.encode(submission), wait: 0s)
+}

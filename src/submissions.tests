@@ -1,0 +1,38 @@
+import system { FakeDisk }
+import ./disputes { Dispute }
+import ./rulebook { Reason, Requirements }
+
+with Fs, Disk, FileInfo, FileControl = FakeDisk.new()
+
+fn case_opened(days_ago: Int) -> Case {
+  opened = today().plus_days(-days_ago) else panic("that's a date")
+  reason = Reason { title: "Not received", response_days: 30, sections: ["A"] }
+  Case {
+    dispute: Dispute { id: "CB/1", network: "red", reason_code: "13.1", opened },
+    rules: Requirements { reason, max_bytes: 40 },
+  }
+}
+
+test "a letter that passes is queued with the sections that it supplies" {
+  case = case_opened(30)
+  expect submit(case, "## Extra\ny\n## Unused\n## A\nx\n") is :queued(_)
+  expect is_queued(case)
+  expect io.read_text("queue/CB%2F1.json")
+    == `{"dispute":"CB/1","network":"red","reason_code":"13.1","queued_on":"`
+      + "{today()}"
+      + `","sections_supplied":["Extra","A"],"letter":"## Extra\ny\n## Unused\n## A\nx\n"}`
+}
+
+test "a letter that fails leaves nothing in the queue" {
+  expect submit(case_opened(0), "## B\nx") == :refused([:missing_section("A")])
+  expect submit(case_opened(0), "## A\n{"x".repeat(36)}") == :refused([:oversized(41, 40)])
+  expect submit(case_opened(31), "## A\nx") is :refused([:late(_)])
+  expect io.list_names("queue") == []
+}
+
+test "a queued letter isn't replaced" {
+  case = case_opened(0)
+  _ = submit(case, "## A\nfirst")
+  expect submit(case, "## A\nsecond") fails io.Error { reason: :exists, .. }
+  expect json.decode<Submission>(io.read(path(case))).letter == "## A\nfirst"
+}
