@@ -1,0 +1,52 @@
+// The clerk's drafts. Each dispute has a folder in drafts/, which the editor's working copy shares.
+import exec
+import io
+import user
+import ./disputes { Dispute }
+
+// An editor that ends in an error, as vim does after :cq, hasn't handed in the letter.
+pub type Revision = finished(Text) | stopped(exec.ExitStatus) | no_editor
+
+// Holds the edited text, of which there may be no other copy.
+pub data NotSaved { text: Text, cause: io.Error }
+
+fn folder(dispute: Dispute) -> Path { "drafts/{dispute.file_name()}" }
+
+pub fn path(dispute: Dispute) -> Path { "{folder(dispute)}/letter.md" }
+
+// Keeps other runs away from this dispute, and fails with `busy` if one has it already.
+pub fn lock(dispute: Dispute) -> io.Lock {
+  io.make_folders(folder(dispute))
+  io.lock("{folder(dispute)}/", 0s)
+}
+
+pub fn load(dispute: Dispute) -> Text? {
+  io.read_text(path(dispute)) catch io.Error { reason: :missing, .. } { none }
+}
+
+fn save(dispute: Dispute, text: Str) {
+  claim if succeeds { io.save(_, text.bytes, _) returned _ }
+
+  io.save(path(dispute), text) catch cause { fail NotSaved { text, cause } }
+}
+
+// Opens the text in the clerk's editor, and keeps whatever they saved as the draft.
+pub fn revise(dispute: Dispute, text: Str) -> Revision {
+  claim after user.any_editor(_, _, _) returned :saved(written) { save(_, written) called }
+  claim if succeeds and result is :finished(written) { save(_, written) returned _ }
+  claim io.remove never called
+
+  match user.any_editor(text, folder(dispute), ".md") {
+    :saved(written) => {
+      save(dispute, written)
+      :finished(written)
+    }
+    :draft_left(working_copy, status) => {
+      io.sync(working_copy)
+      io.rename(working_copy, path(dispute))
+      :stopped(status)
+    }
+    :failed(status) => :stopped(status)
+    :no_editor => :no_editor
+  }
+}
