@@ -44,7 +44,30 @@ fn list_problems(problems: [Problem]) {
   for problem in problems { say("  - {problem.message()}") }
 }
 
-// Stops the run, and tells the clerk where their text is.
+fn show_queued(case: Case, submission: submissions.Submission) {
+  size = "{submission.letter.size} of {case.rules.max_bytes} bytes"
+  say("Queued {submissions.path(case)} ({size}), with:")
+  for title in submission.sections_supplied { say("  - {title}") }
+}
+
+// Enter alone means yes. The end of input means no, or an unattended run would never stop.
+fn confirm(question: Str) -> Bool {
+  loop {
+    io.write_stdout("{question} [Y/n] ")
+    reply = io.read_stdin_line(system.no_limit) else {
+      say("")
+      return false
+    }
+
+    match reply.utf8_lossy().trim().lower_ascii() {
+      "" | "y" | "yes" => return true
+      "n" | "no" => return false
+      else => {}
+    }
+  }
+}
+
+// Adds where the clerk's text is, if there is any.
 fn not_queued(case: Case, why: Str) -> Stop {
   draft = drafts.path(case.dispute)
   :not_queued(if io.exists(draft) { "{why}; the draft is kept in {draft}" } else { why })
@@ -68,6 +91,19 @@ fn edit_letter(case: Case, text: Str) -> Text {
   }
 }
 
+fn edit_until_queued(case: Case, first_draft: Str) {
+  var text: Text = first_draft
+  loop {
+    text = edit_letter(case, text)
+    match submissions.submit(case, text) {
+      :queued(submission) => return show_queued(case, submission)
+      :refused(problems) => list_problems(problems)
+    }
+
+    if not confirm("Reopen the draft?") { fail not_queued(case, "nothing was queued") }
+  }
+}
+
 fn answer(case: Case) {
   id = case.dispute.id
   _lock = drafts.lock(case.dispute) catch io.Error { reason: :busy, .. } {
@@ -83,17 +119,7 @@ fn answer(case: Case) {
     fail not_queued(case, Problem.late(deadline).message())
   }
 
-  text = edit_letter(case, drafts.load(case.dispute) else template.build(case))
-  match submissions.submit(case, text) {
-    :queued(submission) => {
-      say("Queued {submissions.path(case)} ({text.size} of {case.rules.max_bytes} bytes), with:")
-      for title in submission.sections_supplied { say("  - {title}") }
-    }
-    :refused(problems) => {
-      list_problems(problems)
-      fail not_queued(case, "nothing was queued")
-    }
-  }
+  edit_until_queued(case, drafts.load(case.dispute) else template.build(case))
 }
 
 fn report(exit_code: u8, message: Str) -> u8 {

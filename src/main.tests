@@ -23,6 +23,8 @@ const partial = "## Receipt\nAttached.\n## Delivery\n"
 const draft_file = "drafts/D1/letter.md"
 const queue_file = "queue/D1.json"
 const kept = "the draft is kept in {draft_file}\n"
+const delivery_is_empty = "The letter can't be queued:\n  - the section \"## Delivery\" is empty\n"
+const offer = "Reopen the draft? [Y/n] "
 
 // One visit to the editor, which saves, stays open for a while and exits.
 data Visit { saves: Text? = none, lasts: Duration = 0s, exit_code: u8 = 0 }
@@ -107,7 +109,7 @@ test "a letter that fails is kept, and the next run starts from it" with scenari
     Clerk.will([Visit { saves: partial }, Visit { saves: good }])
     expect run_command("D1") == CommandResult {
       exit_code: 1,
-      stdout: "The letter can't be queued:\n  - the section \"## Delivery\" is empty\n",
+      stdout: "{delivery_is_empty}{offer}\n",
       stderr: "rebuttal: nothing was queued; {kept}",
     }
 
@@ -115,6 +117,30 @@ test "a letter that fails is kept, and the next run starts from it" with scenari
 
     expect run_command("D1").exit_code == 0
     expect Clerk.shown[1] == partial
+  })
+}
+
+test "the draft is reopened until it passes" with scenarios {
+  at_desk(() => {
+    oversized = good.pad_end(201, 'x')
+    Clerk.will([Visit { saves: partial }, Visit { saves: oversized }, Visit { saves: good }])
+    expect run_command("D1", input: "what?\n Yes\n\n") == CommandResult {
+      stdout: "{delivery_is_empty}{offer}{offer}"
+        + "The letter can't be queued:\n"
+        + "  - the letter is 201 bytes, and the network's limit is 200\n{offer}"
+        + "Queued queue/D1.json (45 of 200 bytes), with:\n  - Receipt\n  - Delivery\n",
+    }
+
+    expect Clerk.shown[1] == partial and Clerk.shown[2] == oversized
+    expect queued_letter() == good
+  })
+}
+
+test "the clerk can decline to reopen the draft" with scenarios {
+  at_desk(() => {
+    Clerk.will([Visit { saves: partial }, Visit { saves: good }])
+    expect run_command("D1", input: "n\ny\n").exit_code == 1
+    expect read_file(draft_file) == partial and queued_letter() is none
   })
 }
 
