@@ -27,10 +27,31 @@ pub fn load(dispute: Dispute) -> Text? {
 fn save(dispute: Dispute, text: Str) {
   claim if succeeds { io.save(_, text.bytes, _) returned _ }
 
-  io.save(path(dispute), text) catch cause { fail NotSaved { text, cause } }
+  as_cleanup(() => io.save(path(dispute), text)) catch cause { fail NotSaved { text, cause } }
 }
 
-// Opens the text in the clerk's editor, and keeps whatever they saved as the draft.
+fn keep_working_copy(dispute: Dispute, working_copy: Path) {
+  as_cleanup(() => {
+    io.sync(working_copy)
+    io.rename(working_copy, path(dispute))
+  })
+}
+
+// Returns the working copies that a killed run or a power cut left. One may be newer than the
+// draft, or may be cut short, so only the clerk can choose between them.
+pub fn leftovers(dispute: Dispute) -> List<Path> {
+  var found = List<Path>()
+  for entry in io.list(folder(dispute)) {
+    if entry.stat.kind is :file and entry.name.ends_with(".md") and entry.name != "letter.md" {
+      found.push("{folder(dispute)}/{entry.name}")
+    }
+  }
+
+  found
+}
+
+// Opens the text in the clerk's editor, and keeps whatever they saved as the draft, even if the
+// run is canceled meanwhile.
 pub fn revise(dispute: Dispute, text: Str) -> Revision {
   claim after user.any_editor(_, _, _) returned :saved(written) { save(_, written) called }
   claim if succeeds and result is :finished(written) { save(_, written) returned _ }
@@ -42,8 +63,7 @@ pub fn revise(dispute: Dispute, text: Str) -> Revision {
       :finished(written)
     }
     :draft_left(working_copy, status) => {
-      io.sync(working_copy)
-      io.rename(working_copy, path(dispute))
+      keep_working_copy(dispute, working_copy)
       :stopped(status)
     }
     :failed(status) => :stopped(status)

@@ -5,6 +5,7 @@ import cli
 import exec
 import io
 import printf
+import sockets
 import system
 import zone
 import ./checks { Case, Problem }
@@ -104,6 +105,17 @@ fn edit_until_queued(case: Case, first_draft: Str) {
   }
 }
 
+// This asks first, because an editor would hide the message until the work had been done again.
+fn point_out_leftovers(case: Case) {
+  leftovers = drafts.leftovers(case.dispute)
+  if leftovers.is_empty() { return }
+
+  say("An interrupted run left text that may be newer than the draft:")
+  for file in leftovers { say("  - {file}") }
+  say("To work from it, move it to {drafts.path(case.dispute)}. If you don't need it, delete it.")
+  if not confirm("Go on without it?") { fail not_queued(case, "nothing was queued") }
+}
+
 fn answer(case: Case) {
   id = case.dispute.id
   _lock = drafts.lock(case.dispute) catch io.Error { reason: :busy, .. } {
@@ -119,6 +131,7 @@ fn answer(case: Case) {
     fail not_queued(case, Problem.late(deadline).message())
   }
 
+  point_out_leftovers(case)
   edit_until_queued(case, drafts.load(case.dispute) else template.build(case))
 }
 
@@ -126,9 +139,8 @@ fn report(exit_code: u8, message: Str) -> u8 {
   io.report(exit_code, "rebuttal: {system.unquoted_line(message)}")
 }
 
-fn main() -> u8 {
-  options = cli.read<Options>("rebuttal") catch e { return cli.report(e) }
-  answer(load_case(options.dispute)) catch failure {
+fn run(id: Str) -> u8 {
+  answer(load_case(id)) catch failure {
     return match failure {
       Stop(:not_queued(message)) => report(1, message)
       Stop(:bad_setup(message)) => report(2, message)
@@ -142,4 +154,13 @@ fn main() -> u8 {
   }
 
   0
+}
+
+fn main() -> u8 {
+  options = cli.read<Options>("rebuttal") catch e { return cli.report(e) }
+
+  // If the terminal is closed, what the clerk has saved in the editor still has to be kept.
+  (exit_code, received) = sockets.until_signal([:int, :term, :hup], 10s, () => run(options.dispute))
+  if received is some(signal) { Signals.exit_with_signal(signal) }
+  exit_code
 }

@@ -4,7 +4,8 @@ import settings
 import tasks
 import time
 import server/scenarios {
-  CommandResult, checkpoint, move_clock, read_file, remove_file, run_command, write_file,
+  CommandResult, checkpoint, move_clock, read_file, remove_file, run_command, set_disk_fault,
+  start_command, wait, main_host, write_file,
 }
 
 const rules_json = `
@@ -182,6 +183,50 @@ test "an editor that ends in an error queues nothing, and what it saved is kept"
 
       expect read_file(draft_file) == good and queued_letter() is none
     }
+  })
+}
+
+// Returns once the clerk has saved this text, in an editor that stays open for an hour.
+fn start_editing(text: Str) -> scenarios.HostProcess {
+  Clerk.will([Visit { saves: text, lasts: 1h }, Visit {}])
+  process = start_command("D1")
+  wait(10s)
+  process
+}
+
+test "a signal queues nothing, and what was saved is kept" with scenarios {
+  at_desk(() => {
+    process = start_editing(good)
+    process.signal(each(:hup, :term))
+    _ = process.wait_for_exit(1m)
+    expect process.stderr()
+      == "rebuttal: nothing was queued, since the editor was interrupted; {kept}"
+    expect read_file(draft_file) == good and queued_letter() is none
+  })
+}
+
+test "text that a killed run left is pointed out, and never removed" with scenarios {
+  at_desk(() => {
+    start_editing(good).signal(:kill)
+    wait(2h)
+
+    declined = run_command("D1", input: "n\n")
+    expect declined.exit_code == 1 and Clerk.shown.size == 1
+    leftover = declined.stdout.lines()[1].trim_prefix("  - ")
+    expect read_file(leftover) == good
+
+    Clerk.will([Visit { saves: good }])
+    expect run_command("D1", input: "y\n").exit_code == 0
+    expect read_file(leftover) == good
+  })
+}
+
+test "text that can't be saved is printed" with scenarios {
+  at_desk(() => {
+    process = start_editing(good)
+    set_disk_fault(:full)
+    expect process.wait_for_exit(2h) == 3
+    expect process.stdout() == "{good}\n" and queued_letter() is none
   })
 }
 
