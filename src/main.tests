@@ -4,8 +4,8 @@ import settings
 import tasks
 import time
 import server/scenarios {
-  CommandResult, checkpoint, move_clock, read_file, remove_file, run_command, set_disk_fault,
-  start_command, wait, main_host, write_file,
+  CommandResult, checkpoint, move_clock, read_file, remove_file, run_command, check_concurrent,
+  power_loss, set_disk_fault, start_command, wait, main_host, write_file,
 }
 
 const rules_json = `
@@ -227,6 +227,48 @@ test "text that can't be saved is printed" with scenarios {
     set_disk_fault(:full)
     expect process.wait_for_exit(2h) == 3
     expect process.stdout() == "{good}\n" and queued_letter() is none
+  })
+}
+
+test "one clerk at a time has a dispute, and the others stay free" with scenarios {
+  at_desk(() => {
+    first = start_editing(good)
+    expect run_command("D1")
+      == CommandResult { exit_code: 1, stderr: "rebuttal: dispute D1 is open in another run\n" }
+
+    Clerk.will([Visit { saves: "{good}For D2.\n" }])
+    expect run_command("D2").exit_code == 0
+    expect first.wait_for_exit(2h) == 0
+    expect queued_letter() == good
+  })
+}
+
+test "two runs at once act as if one ran after the other" with scenarios {
+  second = each("D1", "D2")
+  at_desk(() => {
+    Clerk.will([Visit { saves: good }])
+    check_concurrent("D1", second, busy: ["is open in another run"])
+  })
+}
+
+test "whatever fails, a draft survives and only a whole letter that passed is queued"
+    with scenarios {
+  edited = each(good, "{partial}\n")
+  at_desk(() => {
+    Clerk.will([Visit { saves: partial }])
+    _ = run_command("D1")
+
+    Clerk.will([Visit { saves: edited }])
+    attempt = simulate(() => run_command("D1"))
+    power_loss()
+    draft = read_file(draft_file)
+    expect draft == partial or draft == edited
+    if attempt.exit_code == 0 { expect queued_letter() == good }
+    if queued_letter() is some(queued) { expect queued == good and draft == good }
+
+    Clerk.will([Visit { saves: good }])
+    _ = run_command("D1", input: "y\n")
+    expect queued_letter() == good
   })
 }
 
