@@ -55,7 +55,7 @@ pub fn leftovers(dispute: Dispute) -> List<Path> {
 pub fn revise(dispute: Dispute, text: Str) -> Revision {
   claim after user.any_editor(_, _, _) returned :saved(written) { save(_, written) called }
   claim if succeeds and result is :finished(written) { save(_, written) returned _ }
-  claim io.remove never called
+  claim never uses files except [user.any_editor, save, keep_working_copy]
 
   match user.any_editor(text, folder(dispute), ".md") {
     :saved(written) => {

@@ -15,6 +15,14 @@ import ./rulebook
 import ./submissions
 import ./template
 
+// A letter is only handed in as the clerk last left it, and after it has been kept as the draft.
+claim before submissions.submit(_, text) {
+  last drafts.revise(_, _) returned revision and revision is :finished(written) and written == text
+}
+
+// No other code changes files, so none can get a letter past the checks, or remove a draft.
+claim never uses files except [files.read, drafts.lock, drafts.revise, submissions.submit]
+
 // Drafts the rebuttal letter for a chargeback in your editor, checks it and queues it. Run it in
 // the folder that has disputes.csv and rules.json.
 data Options {

@@ -47,6 +47,8 @@ pub fn submit(case: Case, text: Str) -> Outcome {
     last today returned day and not checks.may_queue(case, text, day)
   }
 
+  claim never uses files except [files.read, io.make_folders, write]
+
   io.make_folders("queue")
   queued_on = today()
   problems = case.problems(text, queued_on)
@@ -69,6 +71,7 @@ pub fn submit(case: Case, text: Str) -> Outcome {
 fn write(file: Path, submission: Submission) {
   claim before io.save_new(_, contents, _) { json.try_decode<Submission>(contents) == submission }
   claim if succeeds { io.save_new returned _ }
+  claim never uses files except [io.save_new]
 
   io.save_new(file, json.encode(submission), wait: 0s)
 }
