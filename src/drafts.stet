@@ -55,6 +55,10 @@ pub fn leftovers(dispute: Dispute) -> List<Path> {
 pub fn revise(dispute: Dispute, text: Str) -> Revision {
   claim after user.any_editor(_, _, _) returned :saved(written) { save(_, written) called }
   claim if succeeds and result is :finished(written) { save(_, written) returned _ }
+  claim if succeeds and result is :finished(written) {
+    user.any_editor(_, _, _) returned :saved(written)
+  }
+
   claim never uses files except [user.any_editor, save, keep_working_copy]
 
   match user.any_editor(text, folder(dispute), ".md") {
