@@ -16,3 +16,20 @@
 4. What I wrote is never thrown away, whether or not the letter passes.
 5. A letter that passes is queued just as I wrote it, with a true record of its sections.
 6. A letter in the queue is never replaced or doubled, even if two clerks answer the same dispute.
+
+## Other rules
+- A section starts at a line that begins with `## `, and runs to the next such line. Its title has to
+  match exactly, apart from spaces around it. Sections may be reordered, and others may be added.
+- Any visible character is a body, even a subheading or a sign-off. Whitespace and invisible
+  characters aren't. A required section that appears twice needs a body both times.
+- The size is that of the letter as saved, in UTF-8, without its record. Nothing is stripped from it,
+  but bytes from the editor that aren't UTF-8 become U+FFFD.
+- The editor isn't opened for a dispute that's already late, already queued or open in another run.
+- A dispute counts as queued while its file is in queue/. The draft stays after the letter is queued.
+- An opening date in the future is accepted.
+- The dispute and its rules are read once, when the run starts. An existing draft isn't updated if
+  they have changed, but it's checked against the new ones.
+- A dispute that's listed twice is refused. So is a reason code with no sections, since a blank letter
+  would pass.
+- At a question, Enter means yes, and the end of input means no.
+- In file names, an id is percent-encoded, so CB/1 is queued as queue/CB%2F1.json.
