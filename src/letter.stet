@@ -85,6 +85,10 @@ pub fn filled_sections(lines: [Str]) -> List<Text> {
     result.has(title) == is_filled_before(lines, title, lines.size)
   }
 
+  claim every at in 0..result.size {
+    every earlier in 0..at { result[earlier] != result[at] }
+  }
+
   var titles = Set<Text>()
   for at, line in lines {
     invariant every title: Text { titles.has(title) == is_filled_before(lines, title, at) }

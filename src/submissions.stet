@@ -25,24 +25,46 @@ pub fn path(case: Case) -> Path { "queue/{case.dispute.file_name()}.json" }
 
 pub fn is_queued(case: Case) -> Bool { io.exists(path(case)) }
 
-pub fn today() -> time.Date { zone.local(system.time_zone()).to_local(Clock.now()).date }
-
-spec fn records(submission: Submission, case: Case, text: Str) -> Bool {
-  submission.dispute == case.dispute.id and submission.letter == text and every title: Text {
-    submission.sections_supplied.has(title)
-      == letter.is_filled_before(text.lines(), title, text.lines().size)
+// Returns the date in the machine's own zone.
+pub fn today() -> time.Date {
+  claim if succeeds {
+    last system.time_zone returned setting
+      and last Clock.now returned now
+      and zone.local(setting) returns here
+      and result == here.to_local(now).date
   }
+
+  zone.local(system.time_zone()).to_local(Clock.now()).date
+}
+
+// Every field of the submission is true of this case and this letter, queued on this day.
+spec fn records(submission: Submission, case: Case, text: Str, day: time.Date) -> Bool {
+  submission.dispute == case.dispute.id
+    and submission.network == case.dispute.network
+    and submission.reason_code == case.dispute.reason_code
+    and submission.queued_on == day
+    and submission.letter == text
+    and every title: Text {
+      submission.sections_supplied.has(title)
+        == letter.is_filled_before(text.lines(), title, text.lines().size)
+    }
 }
 
 // Queues the letter if it passes. The date is read here, since editing can run past the deadline.
 pub fn submit(case: Case, text: Str) -> Outcome {
   claim before write(_, submission) {
-    records(submission, case, text)
-      and last today returned day
+    last today returned day
       and checks.may_queue(case, text, day)
+      and records(submission, case, text, day)
+  }
+
+  // Whoever sends the letter never finds a required section missing from its record.
+  claim before write(_, submission) {
+    every title in case.rules.reason.sections { submission.sections_supplied.has(title) }
   }
 
   claim if succeeds { (result is :queued(_)) == (write returned _) }
+  claim if succeeds and result is :queued(submission) { write(_, submission) returned _ }
   claim if succeeds and result is :refused(_) {
     last today returned day and not checks.may_queue(case, text, day)
   }
