@@ -21,7 +21,12 @@ pub data Dispute {
 Dispute is csv.Csv
 
 // An id such as CB/2027/1 has to fit in one name, which no other id gets.
-pub fn Dispute.file_name(self) -> Text { @id.percent_encode() }
+pub fn Dispute.file_name(self) -> Text {
+  claim result == @id.url_coded()
+  claim result.percent_decoded(false) == some(@id.bytes)
+
+  @id.percent_encode()
+}
 
 pub type LookupError = no_id_column | unknown(Text) | listed_twice(Text)
 

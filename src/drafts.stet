@@ -10,9 +10,30 @@ pub type Revision = finished(Text) | stopped(exec.ExitStatus) | no_editor
 // Holds the edited text, of which there may be no other copy.
 pub data NotSaved { text: Text, cause: io.Error }
 
-fn folder(dispute: Dispute) -> Path { "drafts/{dispute.file_name()}" }
+fn folder(dispute: Dispute) -> Path {
+  // A Path's bytes have /./ before a name that comes from data. An id such as .. gives a path that
+  // isn't valid, and no file operation accepts one.
+  claim if result.is_valid() { result.bytes == "drafts/./" + dispute.id.url_coded() }
 
-pub fn path(dispute: Dispute) -> Path { "{folder(dispute)}/letter.md" }
+  "drafts/{dispute.file_name()}"
+}
+
+pub fn path(dispute: Dispute) -> Path {
+  claim if result.is_valid() { result.bytes.starts_with(folder(dispute).bytes) }
+  tested claim if result.is_valid() { result.display() == folder(dispute).display() + "/letter.md" }
+
+  "{folder(dispute)}/letter.md"
+}
+
+// Two disputes never share a folder.
+pub proof fn each_dispute_has_its_own_folder(one: Dispute, other: Dispute) {
+  claim if folder(one).is_valid() and one.id != other.id { folder(one) != folder(other) }
+}
+
+// A draft is found again even if the dispute's details have changed.
+pub proof fn only_the_id_chooses_the_draft(one: Dispute, other: Dispute) {
+  claim if one.id == other.id { path(one) == path(other) }
+}
 
 // Keeps other runs away from this dispute, and fails with `busy` if one has it already.
 pub fn lock(dispute: Dispute) -> io.Lock {
@@ -25,12 +46,19 @@ pub fn load(dispute: Dispute) -> Text? {
 }
 
 fn save(dispute: Dispute, text: Str) {
-  claim if succeeds { io.save(_, text.bytes, _) returned _ }
+  claim before io.save(file, contents, _) { file == path(dispute) and contents == text.bytes }
+  claim if succeeds { io.save(_, _, true) returned _ }
+  claim if fails NotSaved(lost) { lost.text == text }
+  claim never uses files except [io.save]
 
   as_cleanup(() => io.save(path(dispute), text)) catch cause { fail NotSaved { text, cause } }
 }
 
 fn keep_working_copy(dispute: Dispute, working_copy: Path) {
+  claim before io.rename(from, to, _) { from == working_copy and to == path(dispute) }
+  claim if succeeds { io.rename(_, _, true) returned _ }
+  claim never uses files except [io.sync, io.rename]
+
   as_cleanup(() => {
     io.sync(working_copy)
     io.rename(working_copy, path(dispute))
@@ -53,7 +81,18 @@ pub fn leftovers(dispute: Dispute) -> List<Path> {
 // Opens the text in the clerk's editor, and keeps whatever they saved as the draft, even if the
 // run is canceled meanwhile.
 pub fn revise(dispute: Dispute, text: Str) -> Revision {
+  claim before user.any_editor(_, place, _) { place == folder(dispute) }
+  claim before save(owner, written) {
+    owner == dispute and user.any_editor(_, _, _) returned :saved(written)
+  }
+
+  claim before keep_working_copy(owner, working_copy) {
+    owner == dispute and user.any_editor(_, _, _) returned :draft_left(working_copy, _)
+  }
+
   claim after user.any_editor(_, _, _) returned :saved(written) { save(_, written) called }
+  claim after user.any_editor(_, _, _) returned :draft_left(_, _) { keep_working_copy called }
+  claim if succeeds { keep_working_copy never failed and save never failed }
   claim if succeeds and result is :finished(written) { save(_, written) returned _ }
   claim if succeeds and result is :finished(written) {
     user.any_editor(_, _, _) returned :saved(written)

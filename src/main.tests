@@ -81,8 +81,8 @@ fn at_desk(variables: [Str] = ["EDITOR=ed"], scene: fn()) {
   )
 }
 
-fn queued_letter() -> Text? {
-  submission = json.decode<submissions.Submission>(try read_file(queue_file))
+fn queued_letter(file: Str = queue_file) -> Text? {
+  submission = json.decode<submissions.Submission>(try read_file(file))
   submission.letter
 }
 
@@ -287,5 +287,32 @@ test "a run that can't start says why" with scenarios {
     remove_file("disputes.csv")
     expect run_command("D1") == bad_setup("disputes.csv: no such file or folder")
     expect run_command("").exit_code == 2
+  })
+}
+
+// Each pair of these would share a file if a character were dropped, replaced or left as it is.
+const similar_ids = ["CB/1", "CB%2F1", "CB_1", "CB1", "CB10", "CB1.json", "../CB1", "CB1/letter.md"]
+
+test "disputes with similar ids keep their own drafts and letters" with scenarios {
+  at_desk(() => {
+    rows = similar_ids.map(id => "{id},red,13.1,2027-01-01")
+    write_file("disputes.csv", "id,network,reason_code,opened\n{rows.join("\n")}")
+    for id in similar_ids {
+      Clerk.will([Visit { saves: "{good}{id}" }])
+      expect run_command(id).exit_code == 0
+    }
+
+    for id in similar_ids {
+      expect read_file("drafts/{id.percent_encode()}/letter.md") == "{good}{id}"
+      expect queued_letter("queue/{id.percent_encode()}.json") == "{good}{id}"
+    }
+  })
+}
+
+test "an id that names another folder is refused before the editor opens" with scenarios {
+  id = each(".", "..")
+  at_desk(() => {
+    write_file("disputes.csv", "id,network,reason_code,opened\n{id},red,13.1,2027-01-01")
+    expect run_command(id).exit_code == 3 and Clerk.shown.is_empty()
   })
 }

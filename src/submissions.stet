@@ -21,9 +21,27 @@ Submission is Json { is_saved = true }
 
 pub type Outcome = queued(Submission) | refused(List<Problem>)
 
-pub fn path(case: Case) -> Path { "queue/{case.dispute.file_name()}.json" }
+pub fn path(case: Case) -> Path {
+  // A Path's bytes have /./ around each name that comes from data.
+  claim result.is_valid() and result.bytes == "queue/./" + case.dispute.id.url_coded() + ".json"
 
-pub fn is_queued(case: Case) -> Bool { io.exists(path(case)) }
+  name = "{case.dispute.file_name()}.json"
+  "queue/{name}"
+}
+
+// One dispute's letter never takes another's place in the queue, and a dispute has only one place,
+// even if its details or its rules have changed.
+pub proof fn each_dispute_has_its_own_file(one: Case, other: Case) {
+  claim (path(one) == path(other)) == (one.dispute.id == other.dispute.id)
+}
+
+pub fn is_queued(case: Case) -> Bool {
+  claim if succeeds {
+    last io.exists(path(case)) returned found and result == found
+  }
+
+  io.exists(path(case))
+}
 
 // Returns the date in the machine's own zone.
 pub fn today() -> time.Date {
@@ -58,6 +76,8 @@ pub fn submit(case: Case, text: Str) -> Outcome {
       and records(submission, case, text, day)
   }
 
+  claim before write(file, _) { file == path(case) }
+
   // Whoever sends the letter never finds a required section missing from its record.
   claim before write(_, submission) {
     every title in case.rules.reason.sections { submission.sections_supplied.has(title) }
@@ -91,7 +111,10 @@ pub fn submit(case: Case, text: Str) -> Outcome {
 
 // This doesn't wait for another writer, since the deadline could pass meanwhile.
 fn write(file: Path, submission: Submission) {
-  claim before io.save_new(_, contents, _) { json.try_decode<Submission>(contents) == submission }
+  claim before io.save_new(target, contents, _) {
+    target == file and json.try_decode<Submission>(contents) == submission
+  }
+
   claim if succeeds { io.save_new returned _ }
   claim never uses files except [io.save_new]
 
