@@ -42,6 +42,18 @@ pub LookupError is Shown {
 
 // Only the dispute's own row is converted, so a bad date in another doesn't make this one late.
 pub fn find(source: Str, id: Str) -> Dispute {
+  claim if succeeds { result.id == id }
+
+  // The rest of the dispute comes from a row that has this id.
+  claim before csv.Reader.decode<Dispute>(row, _) {
+    row.get("id") is some(cell) and cell.trim() == id
+  }
+
+  claim if succeeds {
+    last csv.Reader.decode<Dispute> returned decoded
+      and result == Dispute { ..decoded, id: result.id }
+  }
+
   options = csv.RecordOptions {
     allow_missing: ["order", "order_date", "customer", "amount", "items", "shipped_to", "tracking"],
     trim_cells: true,
@@ -54,7 +66,9 @@ pub fn find(source: Str, id: Str) -> Dispute {
     row_id = rows.get("id") else fail LookupError.no_id_column
     if row_id.trim() != id { continue }
     if found is not none { fail LookupError.listed_twice(id) }
-    found = rows.decode<Dispute>(options)
+
+    // Decoding would leave a line break at the end of the id, which would then name other files.
+    found = Dispute { ..rows.decode<Dispute>(options), id }
   }
 
   found else fail LookupError.unknown(id)

@@ -25,3 +25,33 @@ test "an opening date is never guessed" {
   expect find("{header}\nD1,red,1,{opened}\n", "D1") fails csv.RecordError { column: "opened", .. }
   expect find("id,network,reason_code\nD1,red,1\n", "D1") fails csv.RecordError { .. }
 }
+
+test "a line break after an id isn't part of it" {
+  expect find("{header}\n\"D1\n\",red,1,2027-01-05\n", "D1").id == "D1"
+}
+
+table Id | text: Str {
+  plain  | "D1"
+  longer | "D10"
+  lower  | "d1"
+}
+
+data Row { id: Id, is_padded: Bool }
+
+test "a dispute is the one row that has its id" (rows: List<Row>, wanted: Id) {
+  var source = "{header}\n", matches = List<Int>()
+  for at, row in rows {
+    padding = if row.is_padded { " \t" } else { "" }
+    source.add("{padding}{row.id.text}{padding},net{at},code{at},2027-01-05\n")
+    if row.id == wanted { matches.push(at) }
+  }
+
+  match matches {
+    [] => expect find(source, wanted.text) fails LookupError.unknown(_)
+    [at] => {
+      found = find(source, wanted.text)
+      expect found.network == "net{at}" and found.reason_code == "code{at}"
+    }
+    else => expect find(source, wanted.text) fails LookupError.listed_twice(_)
+  }
+}

@@ -15,6 +15,15 @@ import ./rulebook
 import ./submissions
 import ./template
 
+// The only case that's loaded is the one that the clerk named.
+claim before load_case(id) {
+  any cli.read<Options>(_, _, _, _, _) returned options { options.dispute == id }
+}
+
+// No other dispute's draft is touched, and the letter is checked and queued as that case.
+claim before drafts.revise(dispute, _) { last load_case returned case and case.dispute == dispute }
+claim before submissions.submit(submitted, _) { last load_case returned case and case == submitted }
+
 // A letter is only handed in as the clerk last left it, and after it has been kept as the draft.
 claim before submissions.submit(_, text) {
   last drafts.revise(_, _) returned revision and revision is :finished(written) and written == text
@@ -34,11 +43,28 @@ Options is cli.Cli { dispute as "DISPUTE" }
 // The ways that a run can end without queuing a letter. Each holds the message for the clerk.
 type Stop = not_queued(Text) | bad_setup(Text)
 
+const disputes_file: Path = "disputes.csv"
+const rules_file: Path = "rules.json"
+
 fn load_case(id: Str) -> Case {
-  dispute_rows = io.read_text("disputes.csv") catch e { fail Stop.bad_setup(e.unquoted()) }
+  claim if succeeds {
+    result.dispute.id == id
+      and last io.read_text(disputes_file, _) returned rows
+      and last disputes.find(rows, id) returned dispute
+      and result.dispute == dispute
+  }
+
+  // The rules are those of the dispute's own network and reason code.
+  claim if succeeds {
+    last io.read(rules_file, _) returned source
+      and last rulebook.parse(source) returned book
+      and book.gives(result.dispute.network, result.dispute.reason_code, result.rules)
+  }
+
+  dispute_rows = io.read_text(disputes_file) catch e { fail Stop.bad_setup(e.unquoted()) }
   dispute = disputes.find(dispute_rows, id) catch e { fail Stop.bad_setup("disputes.csv: {e}") }
 
-  rules_json = io.read("rules.json") catch e { fail Stop.bad_setup(e.unquoted()) }
+  rules_json = io.read(rules_file) catch e { fail Stop.bad_setup(e.unquoted()) }
   rules = rulebook.parse(rules_json).requirements(dispute.network, dispute.reason_code) catch e {
     fail Stop.bad_setup("rules.json: {e}")
   }

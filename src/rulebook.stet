@@ -26,7 +26,14 @@ fn are_titles(titles: [Title]) -> Bool {
 }
 
 // Unknown names are refused, so that a misspelled rule can't go unnoticed.
-pub fn parse(source: [u8]) -> Rulebook { json.decode_strict<Rulebook>(source) }
+pub fn parse(source: [u8]) -> Rulebook {
+  claim if succeeds {
+    last json.decode_strict<Rulebook>(source, false, _) returned decoded
+      and identical(result, decoded)
+  }
+
+  json.decode_strict<Rulebook>(source)
+}
 
 pub type LookupError = unknown_network(Text) | unknown_reason(network: Text, code: Text)
 
@@ -39,7 +46,17 @@ pub LookupError is Shown {
   }
 }
 
+// These are the limit of this network, and the reason that it gives this code.
+pub spec fn Rulebook.gives(self, network_name: Str, code: Str, rules: Requirements) -> Bool {
+  @networks.get(network_name) is some(network)
+    and rules.max_bytes == network.max_bytes
+    and network.reasons.get(code) == rules.reason
+}
+
 pub fn Rulebook.requirements(self, network_name: Str, code: Str) -> Requirements {
+  claim succeeds == (@networks.get(network_name) is some(network) and network.reasons.has(code))
+  claim if succeeds { @gives(network_name, code, result) }
+
   network = @networks.get(network_name) else fail LookupError.unknown_network(network_name)
   reason = network.reasons.get(code) else fail LookupError.unknown_reason(network_name, code)
   Requirements { reason, max_bytes: network.max_bytes }
