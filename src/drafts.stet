@@ -42,6 +42,15 @@ pub fn lock(dispute: Dispute) -> io.Lock {
 }
 
 pub fn load(dispute: Dispute) -> Text? {
+  claim if succeeds and result is some(text) {
+    last io.read_text(path(dispute), _) returned contents and text == contents
+  }
+
+  // A draft that can't be read isn't taken for a missing one, which the template would replace.
+  claim if succeeds and result is none {
+    any io.read_text(file, _) failed cause { file == path(dispute) and cause.reason is :missing }
+  }
+
   io.read_text(path(dispute)) catch io.Error { reason: :missing, .. } { none }
 }
 
@@ -81,7 +90,8 @@ pub fn leftovers(dispute: Dispute) -> List<Path> {
 // Opens the text in the clerk's editor, and keeps whatever they saved as the draft, even if the
 // run is canceled meanwhile.
 pub fn revise(dispute: Dispute, text: Str) -> Revision {
-  claim before user.any_editor(_, place, _) { place == folder(dispute) }
+  claim user.any_editor.calls.size == 1
+  claim before user.any_editor(shown, place, _) { shown == text and place == folder(dispute) }
   claim before save(owner, written) {
     owner == dispute and user.any_editor(_, _, _) returned :saved(written)
   }
@@ -96,6 +106,10 @@ pub fn revise(dispute: Dispute, text: Str) -> Revision {
   claim if succeeds and result is :finished(written) { save(_, written) returned _ }
   claim if succeeds and result is :finished(written) {
     user.any_editor(_, _, _) returned :saved(written)
+  }
+
+  claim if succeeds {
+    (result is :finished(_)) == (user.any_editor returned :saved(_))
   }
 
   claim never uses files except [user.any_editor, save, keep_working_copy]

@@ -24,6 +24,27 @@ claim before load_case(id) {
 claim before drafts.revise(dispute, _) { last load_case returned case and case.dispute == dispute }
 claim before submissions.submit(submitted, _) { last load_case returned case and case == submitted }
 
+// The editor opens on the kept draft. If there's none, it opens on what the clerk last wrote in
+// this run, and only on the template if there's neither.
+claim before drafts.revise(dispute, text) {
+  last drafts.load(dispute) returned draft
+    and if draft is some(kept) {
+      text == kept
+    } else if drafts.revise called {
+      last drafts.revise returned :finished(written) and text == written
+    } else {
+      last template.build returned blank and text == blank
+    }
+}
+
+claim before template.build(given) { last load_case returned case and case == given }
+
+// The draft is read again after each edit and each question, since the clerk may have changed it.
+claim before drafts.revise(_, _) {
+  (after drafts.revise returned _ { drafts.load called })
+    and after confirm returned _ { drafts.load called }
+}
+
 // A letter is only handed in as the clerk last left it, and after it has been kept as the draft.
 claim before submissions.submit(_, text) {
   last drafts.revise(_, _) returned revision and revision is :finished(written) and written == text
@@ -136,6 +157,7 @@ fn edit_until_queued(case: Case, first_draft: Str) {
     }
 
     if not confirm("Reopen the draft?") { fail not_queued(case, "nothing was queued") }
+    text = drafts.load(case.dispute) else text
   }
 }
 
@@ -174,6 +196,9 @@ fn report(exit_code: u8, message: Str) -> u8 {
 }
 
 fn run(id: Str) -> u8 {
+  // Text that couldn't be saved is printed, since that may be its only copy.
+  claim after drafts.save(_, text) failed _ { Console.print(text) called }
+
   answer(load_case(id)) catch failure {
     return match failure {
       Stop(:not_queued(message)) => report(1, message)

@@ -137,6 +137,31 @@ test "the draft is reopened until it passes" with scenarios {
   })
 }
 
+test "a change to the draft while the question waits isn't saved over" with scenarios {
+  is_deleted = each(false, true)
+  at_desk(() => {
+    Clerk.will([Visit { saves: partial }, Visit {}])
+    process = start_command("D1")
+    wait(10s)
+    if is_deleted { remove_file(draft_file) } else { write_file(draft_file, good) }
+    process.type_text("y\nn\n")
+    _ = process.wait_for_exit(1m)
+
+    expected = if is_deleted { partial } else { good }
+    expect Clerk.shown[1] == expected and read_file(draft_file) == expected
+  })
+}
+
+test "a draft that can't be read isn't replaced by the template" with scenarios {
+  at_desk(() => {
+    latin_1: List<u8> = ['c', 'a', 'f', 0xe9]
+    write_file(draft_file, latin_1)
+    expect run_command("D1")
+      == CommandResult { exit_code: 3, stderr: "rebuttal: {draft_file}: it isn't UTF-8 text\n" }
+    expect scenarios.read_file_bytes(draft_file) == latin_1 and Clerk.shown.is_empty()
+  })
+}
+
 test "the clerk can decline to reopen the draft" with scenarios {
   at_desk(() => {
     Clerk.will([Visit { saves: partial }, Visit { saves: good }])
