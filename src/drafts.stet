@@ -1,11 +1,13 @@
 // The clerk's drafts. Each dispute has a folder in drafts/, which the editor's working copy shares.
 import exec
+import file_details
 import io
 import user
 import ./disputes { Dispute }
 
 // An editor that ends in an error, as vim does after :cq, hasn't handed in the letter.
-pub type Revision = finished(Text) | stopped(exec.ExitStatus) | no_editor
+// If it had saved over a draft, `backup` is a copy of that.
+pub type Revision = finished(Text) | stopped(status: exec.ExitStatus, backup: Path?) | no_editor
 
 // Holds the edited text, of which there may be no other copy.
 pub data NotSaved { text: Text, cause: io.Error }
@@ -63,14 +65,42 @@ fn save(dispute: Dispute, text: Str) {
   as_cleanup(() => io.save(path(dispute), text)) catch cause { fail NotSaved { text, cause } }
 }
 
-fn keep_working_copy(dispute: Dispute, working_copy: Path) {
+// Copies the draft, if there is one, to the first of letter.md.1, letter.md.2 … that's free.
+fn back_up(dispute: Dispute) -> Path? {
+  claim before file_details.copy_new(from, to) {
+    from == path(dispute) and if to.is_valid() { to.bytes.starts_with(folder(dispute).bytes) }
+  }
+
+  claim never uses files except [files.read, file_details.copy_new]
+
+  if not io.exists(path(dispute)) { return none }
+  var number = 1
+  loop {
+    backup: Path = "{folder(dispute)}/letter.md.{number}"
+    if not io.exists(backup) {
+      file_details.copy_new(path(dispute), backup)
+      return backup
+    }
+
+    number += 1
+  }
+}
+
+// An editor that crashed or ran out of space may have left only a part of the letter.
+fn keep_working_copy(dispute: Dispute, working_copy: Path) -> Path? {
   claim before io.rename(from, to, _) { from == working_copy and to == path(dispute) }
+  claim before io.rename(_, _, _) {
+    io.exists(path(dispute)) returned false or file_details.copy_new(path(dispute), _) returned _
+  }
+
   claim if succeeds { io.rename(_, _, true) returned _ }
-  claim never uses files except [io.sync, io.rename]
+  claim never uses files except [io.sync, back_up, io.rename]
 
   as_cleanup(() => {
     io.sync(working_copy)
+    backup = back_up(dispute)
     io.rename(working_copy, path(dispute))
+    backup
   })
 }
 
@@ -119,11 +149,8 @@ pub fn revise(dispute: Dispute, text: Str) -> Revision {
       save(dispute, written)
       :finished(written)
     }
-    :draft_left(working_copy, status) => {
-      keep_working_copy(dispute, working_copy)
-      :stopped(status)
-    }
-    :failed(status) => :stopped(status)
+    :draft_left(working_copy, status) => :stopped(status, keep_working_copy(dispute, working_copy))
+    :failed(status) => :stopped(status, none)
     :no_editor => :no_editor
   }
 }

@@ -141,8 +141,11 @@ fn describe(status: exec.ExitStatus) -> Text {
 fn edit_letter(case: Case, text: Str) -> Text {
   match drafts.revise(case.dispute, text) {
     :finished(written) => written
-    :stopped(status) =>
-      fail not_queued(case, "nothing was queued, since the editor {describe(status)}")
+    :stopped(status, backup) => {
+      var why = "nothing was queued, since the editor {describe(status)}"
+      if backup is some(file) { why.add("; the text from before this edit is in {file}") }
+      fail not_queued(case, why)
+    }
     :no_editor => fail Stop.bad_setup("set VISUAL or EDITOR to your editor's command")
   }
 }

@@ -211,6 +211,35 @@ test "an editor that ends in an error queues nothing, and what it saved is kept"
   })
 }
 
+test "an editor that fails partway through a save doesn't cost the earlier draft" with scenarios {
+  at_desk(() => {
+    write_file(draft_file, good)
+    Clerk.will([Visit { saves: "## Rec", exit_code: 1 }, Visit { saves: "", exit_code: 1 }])
+    for number in 1..=2 {
+      expect run_command("D1") == CommandResult {
+        exit_code: 1,
+        stderr: "rebuttal: nothing was queued, since the editor exited with code 1; "
+          + "the text from before this edit is in {draft_file}.{number}; {kept}",
+      }
+    }
+
+    expect read_file("{draft_file}.1") == good and read_file("{draft_file}.2") == "## Rec"
+    expect read_file(draft_file) == ""
+  })
+}
+
+test "whatever else fails, a failed editor doesn't cost the earlier draft" with scenarios {
+  at_desk(() => {
+    Clerk.will([Visit { saves: partial }, Visit { saves: "## Rec", exit_code: 1 }])
+    _ = run_command("D1")
+    _ = simulate(() => run_command("D1"))
+    power_loss()
+    draft = read_file(draft_file)
+    expect draft == partial or (draft == "## Rec" and read_file("{draft_file}.1") == partial)
+    expect queued_letter() is none
+  })
+}
+
 // Returns once the clerk has saved this text, in an editor that stays open for an hour.
 fn start_editing(text: Str) -> scenarios.HostProcess {
   Clerk.will([Visit { saves: text, lasts: 1h }, Visit {}])

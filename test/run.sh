@@ -36,6 +36,14 @@ expect_text out '"## Delivery" is empty'
 expect_text drafts/CB%2F1/letter.md 'Customer: Ann Lee'
 test ! -e queue/CB%2F1.json
 
+# An editor that empties the file and then fails doesn't take the draft with it.
+cp drafts/CB%2F1/letter.md before
+echo ': > "$1"; exit 1' > crash
+expect_exit 1 env EDITOR='sh crash' "$PROGRAM" CB/1 < /dev/null
+expect_text err 'the text from before this edit is in drafts/CB%2F1/letter.md.1'
+cmp before drafts/CB%2F1/letter.md.1
+mv drafts/CB%2F1/letter.md.1 drafts/CB%2F1/letter.md
+
 # This editor replaces the file, as many do.
 cat > fill <<'END'
 awk '{ print } /^## / { print "Attached." }' "$1" > filled && mv filled "$1"
