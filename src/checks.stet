@@ -2,7 +2,7 @@
 import time
 import ./disputes { Dispute }
 import ./letter
-import ./rulebook { Requirements }
+import ./rulebook { Requirements, Title }
 
 // A dispute, with the rules for its reason code.
 pub data Case { dispute: Dispute, rules: Requirements }
@@ -77,6 +77,12 @@ pub fn Case.problems(self, text: Str, today: time.Date) -> List<Problem> {
 pub proof fn late_stays_late(case: Case, text: Str, today: time.Date, later: time.Date) {
   require case.missed_deadline(today) is not none, time.days_between(today, later) >= 0
   claim not case.problems(text, later).is_empty()
+}
+
+// Any title that the rules can require reads back from its heading, so a letter can supply it.
+pub proof fn required_title_reads_back(title: Title, line: Str) {
+  require line == "## " + title
+  claim letter.heading_title(line) == title
 }
 
 // A draft that was wiped in the editor never uses up the merchant's one answer.

@@ -6,9 +6,30 @@ pub const heading_mark = "## "
 
 pub type SectionState = missing | empty | filled
 
+// The code points that show nothing. They're written out here, and the code asks the libraries.
+pub spec fn is_invisible(code: Int) -> Bool {
+  is_space(code)
+    or code is 0..=0x1f | 0x7f..=0x9f  // Controls.
+    // Unicode's Default_Ignorable_Code_Point, such as a soft hyphen or a zero-width space.
+    or code is 0xad | 0x34f | 0x61c | 0x115f..=0x1160 | 0x17b4..=0x17b5 | 0x180b..=0x180f
+    or code is 0x200b..=0x200f | 0x202a..=0x202e | 0x2060..=0x206f | 0x3164 | 0xfe00..=0xfe0f
+    or code is 0xfeff | 0xffa0 | 0xfff0..=0xfff8 | 0x1bca0..=0x1bca3 | 0x1d173..=0x1d17a
+    or code is 0xe0000..=0xe0fff
+    or code is 0x10fe80..=0x10feff  // Stet's stand-ins for bytes that aren't UTF-8.
+}
+
+// Unicode's White_Space.
+pub spec fn is_space(code: Int) -> Bool {
+  code is 9..=13 | 0x20 | 0x85 | 0xa0 | 0x1680 | 0x2000..=0x200a
+    or code is 0x2028 | 0x2029 | 0x202f | 0x205f | 0x3000
+}
+
 // Returns the title if this line is a heading.
 pub fn heading_title(line: Str) -> Str? {
   claim (result is not none) == line.starts_with("## ")
+  claim if result is some(title) { title == unicode.trim(line[3..]) }
+  claim if result is some(title) and utf8_chars(title).first() is some(code) { not is_space(code) }
+  claim if result is some(title) and utf8_chars(title).last() is some(code) { not is_space(code) }
 
   rest = try line.strip_prefix(heading_mark)
   unicode.trim(rest)
@@ -16,6 +37,7 @@ pub fn heading_title(line: Str) -> Str? {
 
 // Pasted text often has characters that show nothing, such as a zero-width space.
 pub fn has_visible_text(line: Str) -> Bool {
+  claim result == any code in utf8_chars(line) { not is_invisible(code) }
   claim if line.is_blank() { not result }
 
   for c in line.chars {
@@ -25,6 +47,12 @@ pub fn has_visible_text(line: Str) -> Bool {
   }
 
   false
+}
+
+// A line with a letter or a digit in it can always be a body.
+pub proof fn writing_is_visible(line: Str, code: Int) {
+  require utf8_chars(line).has(code), code is 'a'..='z' | 'A'..='Z' | '0'..='9'
+  claim has_visible_text(line)
 }
 
 // Something visible comes after this line, and before the next heading.

@@ -12,10 +12,19 @@ test "only a heading with the exact title starts the section" {
   expect state_of_receipt(text) == :missing
 }
 
+test "a title keeps its case, its punctuation and the spaces inside it" {
+  expect heading_title("## \u{a0}\t# Proof  of DELIVERY: ##\u{3000} ") == "# Proof  of DELIVERY: ##"
+}
+
 test "text that can't be seen isn't a body" {
   body =
     each("", " \t", "\r", "\u{a0}\u{3000}", "\u{200b}\u{feff}\u{ad}", "\u{0}\u{1b}", "\u{3164}")
   expect state_of_receipt("## Receipt\n{body}\n") == :empty
+}
+
+test "a single character of any script is a body" {
+  body = each("x", "0", "-", "#", "### Note", "é", "ש", "領", "👍", "\u{200b}.\u{a0}", "\u{fffd}")
+  expect state_of_receipt("## Receipt\n{body}\n") == :filled
 }
 
 test "text in another section isn't a body" {
