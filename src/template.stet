@@ -1,9 +1,34 @@
 // The letter that the clerk starts from.
+part proofs/template
+
+import time
 import ./checks { Case }
 import ./letter
 
+spec fn is_one_line(text: [u8]) -> Bool { not text.has('\n') and not text.has('\r') }
+
+spec fn is_whole_lines(text: [u8]) -> Bool { text.size == 0 or text[text.size - 1] == '\n' }
+
+// The text is a title line and details, with no heading yet.
+spec fn is_preamble(text: [u8]) -> Bool {
+  text.starts_with("#")
+    and is_whole_lines(text)
+    and every line in text.line_list() { not line.starts_with("## ") }
+}
+
+// From the first heading on, there are only headings and empty lines.
+spec fn has_only_headings(lines: [[u8]]) -> Bool {
+  every at in 0..lines.size {
+    every later in at..lines.size {
+      if lines[at].starts_with("## ") { lines[later].size == 0 or lines[later].starts_with("## ") }
+    }
+  }
+}
+
 // A line break in an order's details could otherwise forge a heading, and a body for it.
 fn on_one_line(text: Str) -> Text {
+  claim is_one_line(result)
+
   var spaced = ""
   for c in text.chars {
     spaced.push_char(if c.is_unsafe_to_print() { ' ' } else { c })
@@ -13,12 +38,32 @@ fn on_one_line(text: Str) -> Text {
 }
 
 fn add_detail(edit text: Text, label: Str, value: Str) {
-  if letter.has_visible_text(value) { text.add("{label}: {on_one_line(value)}\n") }
+  proved require is_preamble(text), is_one_line(label), not label.starts_with("#")
+  claim is_preamble(text)
+
+  if letter.has_visible_text(value) { add_line(edit text, "{label}: {on_one_line(value)}") }
+}
+
+fn add_line(edit text: Text, line: Str) {
+  proved require is_whole_lines(text), is_one_line(line)
+  claim text == old text + line + "\n"
+  claim text.bytes.line_list() == (old text).bytes.line_list() + [line.bytes]
+
+  proof adds_a_line(text, line)
+  text.add(line)
+  text.add("\n")
 }
 
 // All that's filled in comes before the first heading. A hint or a closing line below one would
 // pass for evidence that the clerk never supplied.
 pub fn build(case: Case) -> Text {
+  claim every title in case.rules.reason.sections { letter.has_heading(result.lines(), title) }
+  claim every at in 0..result.lines().size {
+    if letter.heading_title(result.lines()[at]) is not none {
+      not letter.is_followed_by_body(result.lines(), at)
+    }
+  }
+
   dispute = case.dispute
   var text = "# Chargeback rebuttal\n\n"
   add_detail(edit text, "Dispute", dispute.id)
@@ -33,6 +78,25 @@ pub fn build(case: Case) -> Text {
   add_detail(edit text, "Shipped to", dispute.shipped_to)
   add_detail(edit text, "Tracking", dispute.tracking)
 
-  for title in case.rules.reason.sections { text.add("\n{letter.heading_mark}{title}\n\n") }
+  for at, title in case.rules.reason.sections {
+    invariant text.starts_with("#")
+      and is_whole_lines(text)
+      and has_only_headings(text.bytes.line_list())
+    invariant every done in case.rules.reason.sections[..at] {
+      text.bytes.line_list().has("## " + done.bytes)
+    }
+
+    proof has_no_line_break(title)
+    add_line(edit text, "")
+    add_line(edit text, "{letter.heading_mark}{title}")
+    add_line(edit text, "")
+  }
+
   text
+}
+
+// Closing the editor without writing never uses up the merchant's one answer, whatever the order's
+// details hold.
+pub proof fn untouched_template_is_refused(case: Case, today: time.Date) {
+  claim if build(case) returns text { not case.problems(text, today).is_empty() }
 }

@@ -26,6 +26,16 @@ test "the template has the known details, and a heading for each piece of eviden
       + "\n## Receipt\n\n\n## Delivery\n\n"
 }
 
+test "each column of the dispute's row is shown under its own label" {
+  source =
+    "id,network,reason_code,opened,order,order_date,customer,amount,items,shipped_to,tracking\n"
+      + "D1,red,13.1,2027-01-05,1042,2026-12-01,Ann Lee,59.90 USD,2 mugs,1 High St,TR77\n"
+  expect build(Case { ..case_for(""), dispute: disputes.find(source, "D1") }).contains(
+    "\nOrder: 1042\nOrder date: 2026-12-01\nCustomer: Ann Lee\nAmount: 59.90 USD\n"
+      + "Items: 2 mugs\nShipped to: 1 High St\nTracking: TR77\n\n## Receipt\n"
+  )
+}
+
 test "a customer's name can't forge a section" {
   text = build(case_for("Ann\r\n## Receipt\nforged\u{1b}"))
   expect text.contains("\nCustomer: Ann ## Receipt forged\n")
