@@ -21,7 +21,10 @@ fn folder(dispute: Dispute) -> Path {
 }
 
 pub fn path(dispute: Dispute) -> Path {
-  claim if result.is_valid() { result.bytes.starts_with(folder(dispute).bytes) }
+  claim if result.is_valid() {
+    result.bytes.starts_with("drafts/./" + dispute.id.url_coded())
+  }
+
   tested claim if result.is_valid() { result.display() == folder(dispute).display() + "/letter.md" }
 
   "{folder(dispute)}/letter.md"
@@ -39,6 +42,13 @@ pub proof fn only_the_id_chooses_the_draft(one: Dispute, other: Dispute) {
 
 // Keeps other runs away from this dispute, and fails with `busy` if one has it already.
 pub fn lock(dispute: Dispute) -> io.Lock {
+  claim before io.lock(place, _, shared) {
+    not shared and if place.is_valid() { place.bytes.starts_with(folder(dispute).bytes) }
+  }
+
+  claim if succeeds { io.lock returned _ }
+  claim never uses files except [io.make_folders, io.lock]
+
   io.make_folders(folder(dispute))
   io.lock("{folder(dispute)}/", 0s)
 }

@@ -50,6 +50,16 @@ claim before submissions.submit(_, text) {
   last drafts.revise(_, _) returned revision and revision is :finished(written) and written == text
 }
 
+// The editor is only opened on a dispute that this run has locked, and then found not to be queued.
+claim before submissions.is_queued(case) { drafts.lock(case.dispute) returned _ }
+
+claim before drafts.revise(_, _) {
+  last load_case returned case and last submissions.is_queued(case) returned false
+}
+
+// A run tries to queue one letter at most.
+claim before submissions.write(_, _) { not submissions.write called }
+
 // No other code changes files, so none can get a letter past the checks, or remove a draft.
 claim never uses files except [files.read, drafts.lock, drafts.revise, submissions.submit]
 
@@ -91,6 +101,13 @@ fn load_case(id: Str) -> Case {
   }
 
   Case { dispute, rules }
+}
+
+// Saving a draft never replaces a queued letter, of this dispute or of any other.
+pub proof fn drafts_stay_out_of_the_queue(dispute: disputes.Dispute, case: Case) {
+  claim if drafts.path(dispute) returns draft and submissions.path(case) returns queued {
+    draft != queued
+  }
 }
 
 fn say(line: Str) { Console.print(printf.replace_control_chars(line)) }
@@ -151,8 +168,15 @@ fn edit_letter(case: Case, text: Str) -> Text {
 }
 
 fn edit_until_queued(case: Case, first_draft: Str) {
+  claim succeeds == (submissions.write returned _)
+  claim every drafts.save(_, unsaved) failed _ {
+    fails drafts.NotSaved(lost) and lost.text == unsaved
+  }
+
   var text: Text = first_draft
   loop {
+    invariant not (submissions.write returned _) and drafts.save never failed
+
     text = edit_letter(case, text)
     match submissions.submit(case, text) {
       :queued(submission) => return show_queued(case, submission)
@@ -199,6 +223,10 @@ fn report(exit_code: u8, message: Str) -> u8 {
 }
 
 fn run(id: Str) -> u8 {
+  // Every letter that the clerk finishes is handed in, and the exit code says if one was queued.
+  claim after drafts.revise returned :finished(written) { submissions.submit(_, written) called }
+  claim (result == 0) == (submissions.write returned _)
+
   // Text that couldn't be saved is printed, since that may be its only copy.
   claim after drafts.save(_, text) failed _ { Console.print(text) called }
 

@@ -297,6 +297,29 @@ test "one clerk at a time has a dispute, and the others stay free" with scenario
   })
 }
 
+test "of three clerks who answer at once, one has the letter and the draft" with scenarios {
+  at_desk(() => {
+    Clerk.will(["a", "b", "c"].map(name => Visit { saves: "{good}{name}", lasts: 1m }))
+    runs = simulate(only: [], () => {
+      started = [start_command("D1"), start_command("D1"), start_command("D1")]
+      started.map(process => process.wait_for_exit(1h) else panic("the run ends"))
+    })
+
+    expect runs.sorted() == [0, 1, 1] and Clerk.shown.size == 1
+    expect queued_letter() == "{good}a" and read_file(draft_file) == "{good}a"
+  })
+}
+
+// On a network drive, the lock may not keep out a clerk on another machine.
+test "a letter that was queued while the editor was open isn't replaced" with scenarios {
+  at_desk(() => {
+    process = start_editing(good)
+    write_file(queue_file, "theirs")
+    expect process.wait_for_exit(2h) == 3 and process.stdout() == ""
+    expect read_file(queue_file) == "theirs" and read_file(draft_file) == good
+  })
+}
+
 test "two runs at once act as if one ran after the other" with scenarios {
   second = each("D1", "D2")
   at_desk(() => {

@@ -83,7 +83,7 @@ pub fn submit(case: Case, text: Str) -> Outcome {
     every title in case.rules.reason.sections { submission.sections_supplied.has(title) }
   }
 
-  claim if succeeds { (result is :queued(_)) == (write returned _) }
+  claim (succeeds and result is :queued(_)) == (write returned _)
   claim if succeeds and result is :queued(submission) { write(_, submission) returned _ }
   claim if succeeds and result is :refused(_) {
     last today returned day and not checks.may_queue(case, text, day)
@@ -109,13 +109,15 @@ pub fn submit(case: Case, text: Str) -> Outcome {
   :queued(submission)
 }
 
+// `io.save_new` never replaces a file, so of two clerks who answer a dispute, only one succeeds.
 // This doesn't wait for another writer, since the deadline could pass meanwhile.
 fn write(file: Path, submission: Submission) {
   claim before io.save_new(target, contents, _) {
     target == file and json.try_decode<Submission>(contents) == submission
   }
 
-  claim if succeeds { io.save_new returned _ }
+  claim before io.save_new(_, _, wait) { wait == 0s and not io.save_new called }
+  claim succeeds == (io.save_new returned _)
   claim never uses files except [io.save_new]
 
   io.save_new(file, json.encode(submission), wait: 0s)
