@@ -349,6 +349,81 @@ test "whatever fails, a draft survives and only a whole letter that passed is qu
   })
 }
 
+// Both networks have the code 13.1, with different sections, limits and deadlines.
+const two_networks = `
+  {"networks": {
+    "red": {"max_bytes": 200, "reasons": {
+      "13.1": {"title": "Not received", "response_days": 30, "sections": ["Receipt", "Delivery"]}}},
+    "blue": {"max_bytes": 45, "reasons": {
+      "13.1": {"title": "Fraud", "response_days": 10, "sections": ["Receipt"]}}}}}
+  `
+
+// `last_day` is the deadline's day in January.
+table Listed | id: Str | network: Str | last_day: Int {
+  red        | "R"     | "red"        | 31
+  blue       | "B"     | "blue"       | 15
+}
+
+table Letter   | text: Str | suits_red: Bool | suits_blue: Bool {
+  both         | good      | true            | true
+  longer       | "{good}x" | true            | false
+  receipt_only | partial   | false           | true
+  wiped        | ""        | false           | false
+}
+
+type Action = finish(Listed, Letter) | abandon(Listed, Letter) | wait_eight_days
+type Actions = List<Action> where it.size <= 8
+data Files { draft: Text? = none, queued: Text? = none, queued_on: time.Date? = none }
+
+test "a series of runs agrees with a plain model" (actions: Actions) with scenarios {
+  at_desk(() => {
+    write_file("rules.json", two_networks)
+    write_file(
+      "disputes.csv",
+      "id,network,reason_code,opened\nR,red,13.1,2027-01-01\nB,blue,13.1,2027-01-05",
+    )
+
+    var model = [Files {}, Files {}], day = 7
+    for action in actions {
+      (listed, written, is_finished) = match action {
+        :finish(listed, written) => (listed, written, true)
+        :abandon(listed, written) => (listed, written, false)
+        :wait_eight_days => {
+          move_clock(8 * 24h)
+          day += 8
+          continue
+        }
+      }
+
+      edit files = model[Int(listed)]
+      opens = files.queued is none and day <= listed.last_day
+      suits = if listed is :red { written.suits_red } else { written.suits_blue }
+      queues = opens and is_finished and suits
+      visits = Clerk.shown.size
+      Clerk.will([Visit { saves: written.text, exit_code: if is_finished { 0 } else { 1 } }])
+      expect run_command(listed.id).exit_code == if queues { 0 } else { 1 }
+      expect Clerk.shown.size == visits + Int(opens)
+      if opens and files.draft is some(draft) { expect Clerk.shown[visits] == draft }
+
+      if opens { files.draft = written.text }
+      if queues {
+        files.queued = written.text
+        files.queued_on = time.Date { year: 2027, month: 1, day }
+      }
+
+      for other in Listed.all { expect files_of(other) == model[Int(other)] }
+    }
+  })
+}
+
+fn files_of(listed: Listed) -> Files {
+  draft = read_file("drafts/{listed.id}/letter.md")
+  record = read_file("queue/{listed.id}.json") else return Files { draft }
+  submission = json.decode<submissions.Submission>(record)
+  expect submission.dispute == listed.id and submission.network == listed.network
+  Files { draft, queued: submission.letter, queued_on: submission.queued_on }
+}
+
 fn bad_setup(message: Str) -> CommandResult {
   CommandResult { exit_code: 2, stderr: "rebuttal: {message}\n" }
 }
@@ -361,6 +436,12 @@ test "a run that can't start says why" with scenarios {
     write_file("rules.json", rules_json.replace("30", "-1"))
     expect run_command("D1")
       == bad_setup(`rules.json: "networks.*.reasons.*.response_days, line 2": must be at least 0`)
+    write_file("rules.json", rules_json.replace("red", "blue"))
+    expect run_command("D1") == bad_setup("rules.json: there is no network red")
+    write_file("disputes.csv", disputes_csv.replace("D2", "D1"))
+    expect run_command("D1") == bad_setup("disputes.csv: dispute D1 is listed more than once")
+    write_file("disputes.csv", disputes_csv.replace("id,", "case,"))
+    expect run_command("D1") == bad_setup("disputes.csv: there is no id column")
     remove_file("disputes.csv")
     expect run_command("D1") == bad_setup("disputes.csv: no such file or folder")
     expect run_command("").exit_code == 2
