@@ -1,6 +1,4 @@
 // The letter that the clerk starts from.
-part proofs/template
-
 import time
 import ./checks { Case }
 import ./letter
@@ -49,7 +47,6 @@ fn add_line(edit text: Text, line: Str) {
   claim text == old text + line + "\n"
   claim text.bytes.line_list() == (old text).bytes.line_list() + [line.bytes]
 
-  proof adds_a_line(text, line)
   text.add(line)
   text.add("\n")
 }
@@ -93,6 +90,15 @@ pub fn build(case: Case) -> Text {
   }
 
   text
+}
+
+// A line break's byte is never a part of another character.
+proof fn has_no_line_break(text: [u8]) {
+  require is_utf8(text), every code in utf8_chars(text) { code != '\n' and code != '\r' }
+  claim is_one_line(text)
+  decreases text.size
+
+  if text.size > 0 { has_no_line_break(text[utf8_width(text[0])..]) }
 }
 
 // Closing the editor without writing never uses up the merchant's one answer, whatever the order's
