@@ -8,6 +8,8 @@
   that counts the opening date as day 1, put one day fewer in rules.json.
 - **Where do the disputes, the networks' rules and the queue live?** The spec doesn't say, so they're
   files in the folder that the command runs in. No network's rules are built in.
+- **Can two disputes have ids that differ only in case?** They're taken as different disputes. On a disk
+  that ignores case they would share a draft and a place in the queue.
 
 ## Rules that must always hold
 1. A queued letter has every section that its reason code requires, and none of those is empty.
