@@ -248,6 +248,20 @@ fn start_editing(text: Str) -> scenarios.HostProcess {
   process
 }
 
+test "a change to the draft while the editor is open is kept, and nothing is queued"
+    with scenarios {
+  at_desk(() => {
+    process = start_editing(good)
+    write_file(draft_file, "From another window.")
+    exit_code = process.wait_for_exit(2h)
+    expect read_file("{draft_file}.1") == "From another window." and read_file(draft_file) == good
+    expect exit_code == 1 and queued_letter() is none
+    expect process.stderr()
+      == "rebuttal: nothing was queued, since the draft was changed while the editor was open; "
+        + "that version is in {draft_file}.1; {kept}"
+  })
+}
+
 test "a signal queues nothing, and what was saved is kept" with scenarios {
   at_desk(() => {
     process = start_editing(good)
