@@ -152,6 +152,18 @@ pub fn revise(dispute: Dispute, text: Str) -> Revision {
     (result is :finished(_)) == (user.any_editor returned :saved(_))
   }
 
+  // A save only replaces text that's been copied, that the clerk had in the editor, or that it
+  // writes again. That's judged by what's there once the editor has closed.
+  claim before io.save(_, contents, _) {
+    after user.any_editor returned _ {
+      io.exists(path(dispute)) returned false
+        or file_details.copy_new(path(dispute), _) returned _
+        or any io.read(file, _) returned found {
+          file == path(dispute) and (found == contents or found == text.bytes)
+        }
+    }
+  }
+
   claim never uses files except [user.any_editor, save, keep_working_copy]
 
   match user.any_editor(text, folder(dispute), ".md") {
