@@ -33,8 +33,8 @@
   they have changed, but it's checked against the new ones.
 - A dispute that's listed twice is refused. So is a reason code with no sections, since a blank letter
   would pass.
-- The draft is read again before it's reopened, so you can change it while the question waits. A
-  change made to it while the editor is open is saved over. A draft that isn't UTF-8 is left alone,
-  and stops the run.
+- The draft is read again before it's reopened, so you can change it while the question waits. If it's
+  changed while the editor is open, that version is copied, the editor's text becomes the draft, and
+  the run ends with nothing queued. A draft that isn't UTF-8 is left alone, and stops the run.
 - At a question, Enter means yes, and the end of input means no.
 - In file names, an id is percent-encoded, so CB/1 is queued as queue/CB%2F1.json.

@@ -5,9 +5,12 @@ import io
 import user
 import ./disputes { Dispute }
 
-// An editor that ends in an error, as vim does after :cq, hasn't handed in the letter.
-// If it had saved over a draft, `backup` is a copy of that.
-pub type Revision = finished(Text) | stopped(status: exec.ExitStatus, backup: Path?) | no_editor
+// How an edit ended. A `backup` is a copy of the draft that the editor's text replaced.
+pub type Revision =
+  | finished(Text)
+  | conflicted(backup: Path)  // The draft was changed from elsewhere while the editor was open.
+  | stopped(status: exec.ExitStatus, backup: Path?)  // It ended in an error, as vim's :cq does.
+  | no_editor
 
 // Holds the edited text, of which there may be no other copy.
 pub data NotSaved { text: Text, cause: io.Error }
@@ -66,24 +69,37 @@ pub fn load(dispute: Dispute) -> Text? {
   io.read_text(path(dispute)) catch io.Error { reason: :missing, .. } { none }
 }
 
-fn save(dispute: Dispute, text: Str) {
+// Is the draft something other than the text that the editor opened on or the one that it returned?
+fn was_changed_elsewhere(dispute: Dispute, shown: Str, written: Str) -> Bool {
+  if not io.exists(path(dispute)) { return false }
+  found = io.read(path(dispute))
+  found != shown.bytes and found != written.bytes
+}
+
+// Saves what the clerk made of `shown`. If the draft has changed meanwhile, returns a copy of it.
+fn save(dispute: Dispute, shown: Str, text: Str) -> Path? {
   claim before io.save(file, contents, _) { file == path(dispute) and contents == text.bytes }
   claim if succeeds { io.save(_, _, true) returned _ }
   claim if fails NotSaved(lost) { lost.text == text }
-  claim never uses files except [io.save]
+  claim never uses files except [files.read, back_up, io.save]
 
-  as_cleanup(() => io.save(path(dispute), text)) catch cause { fail NotSaved { text, cause } }
+  as_cleanup(() => {
+    backup = if was_changed_elsewhere(dispute, shown, text) { back_up(dispute) } else { none }
+    io.save(path(dispute), text)
+    backup
+  }) catch cause {
+    fail NotSaved { text, cause }
+  }
 }
 
-// Copies the draft, if there is one, to the first of letter.md.1, letter.md.2 … that's free.
-fn back_up(dispute: Dispute) -> Path? {
+// Copies the draft to the first of letter.md.1, letter.md.2 … that's free.
+fn back_up(dispute: Dispute) -> Path {
   claim before file_details.copy_new(from, to) {
     from == path(dispute) and if to.is_valid() { to.bytes.starts_with(folder(dispute).bytes) }
   }
 
   claim never uses files except [files.read, file_details.copy_new]
 
-  if not io.exists(path(dispute)) { return none }
   var number = 1
   loop {
     backup: Path = "{folder(dispute)}/letter.md.{number}"
@@ -104,11 +120,11 @@ fn keep_working_copy(dispute: Dispute, working_copy: Path) -> Path? {
   }
 
   claim if succeeds { io.rename(_, _, true) returned _ }
-  claim never uses files except [io.sync, back_up, io.rename]
+  claim never uses files except [files.read, io.sync, back_up, io.rename]
 
   as_cleanup(() => {
     io.sync(working_copy)
-    backup = back_up(dispute)
+    backup = if io.exists(path(dispute)) { back_up(dispute) } else { none }
     io.rename(working_copy, path(dispute))
     backup
   })
@@ -132,7 +148,7 @@ pub fn leftovers(dispute: Dispute) -> List<Path> {
 pub fn revise(dispute: Dispute, text: Str) -> Revision {
   claim user.any_editor.calls.size == 1
   claim before user.any_editor(shown, place, _) { shown == text and place == folder(dispute) }
-  claim before save(owner, written) {
+  claim before save(owner, _, written) {
     owner == dispute and user.any_editor(_, _, _) returned :saved(written)
   }
 
@@ -140,16 +156,29 @@ pub fn revise(dispute: Dispute, text: Str) -> Revision {
     owner == dispute and user.any_editor(_, _, _) returned :draft_left(working_copy, _)
   }
 
-  claim after user.any_editor(_, _, _) returned :saved(written) { save(_, written) called }
+  claim after user.any_editor(_, _, _) returned :saved(written) { save(_, _, written) called }
   claim after user.any_editor(_, _, _) returned :draft_left(_, _) { keep_working_copy called }
   claim if succeeds { keep_working_copy never failed and save never failed }
-  claim if succeeds and result is :finished(written) { save(_, written) returned _ }
+  claim if succeeds and result is :finished(written) { save(_, _, written) returned _ }
   claim if succeeds and result is :finished(written) {
     user.any_editor(_, _, _) returned :saved(written)
   }
 
   claim if succeeds {
-    (result is :finished(_)) == (user.any_editor returned :saved(_))
+    (result is :finished(_) | :conflicted(_)) == (user.any_editor returned :saved(_))
+  }
+
+  // A letter is held back if the draft was changed to something else, and only then.
+  claim if succeeds and result is :finished(written) {
+    io.exists(path(dispute)) returned false or any io.read(file, _) returned found {
+      file == path(dispute) and (found == text.bytes or found == written.bytes)
+    }
+  }
+
+  claim if succeeds and result is :conflicted(_) {
+    last user.any_editor returned :saved(written) and any io.read(file, _) returned found {
+      file == path(dispute) and found != text.bytes and found != written.bytes
+    }
   }
 
   // A save only replaces text that's been copied, that the clerk had in the editor, or that it
@@ -168,7 +197,7 @@ pub fn revise(dispute: Dispute, text: Str) -> Revision {
 
   match user.any_editor(text, folder(dispute), ".md") {
     :saved(written) => {
-      save(dispute, written)
+      if save(dispute, text, written) is some(backup) { return :conflicted(backup) }
       :finished(written)
     }
     :draft_left(working_copy, status) => :stopped(status, keep_working_copy(dispute, working_copy))

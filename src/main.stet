@@ -158,6 +158,10 @@ fn describe(status: exec.ExitStatus) -> Text {
 fn edit_letter(case: Case, text: Str) -> Text {
   match drafts.revise(case.dispute, text) {
     :finished(written) => written
+    :conflicted(backup) => {
+      why = "nothing was queued, since the draft was changed while the editor was open"
+      fail not_queued(case, "{why}; that version is in {backup}")
+    }
     :stopped(status, backup) => {
       var why = "nothing was queued, since the editor {describe(status)}"
       if backup is some(file) { why.add("; the text from before this edit is in {file}") }
@@ -169,7 +173,7 @@ fn edit_letter(case: Case, text: Str) -> Text {
 
 fn edit_until_queued(case: Case, first_draft: Str) {
   claim succeeds == (submissions.write returned _)
-  claim every drafts.save(_, unsaved) failed _ {
+  claim every drafts.save(_, _, unsaved) failed _ {
     fails drafts.NotSaved(lost) and lost.text == unsaved
   }
 
@@ -228,7 +232,7 @@ fn run(id: Str) -> u8 {
   claim (result == 0) == (submissions.write returned _)
 
   // Text that couldn't be saved is printed, since that may be its only copy.
-  claim after drafts.save(_, text) failed _ { Console.print(text) called }
+  claim after drafts.save(_, _, text) failed _ { Console.print(text) called }
 
   answer(load_case(id)) catch failure {
     return match failure {

@@ -262,6 +262,17 @@ test "a change to the draft while the editor is open is kept, and nothing is que
   })
 }
 
+test "a draft that's deleted, or given the editor's own text, is no conflict" with scenarios {
+  is_deleted = each(false, true)
+  at_desk(() => {
+    write_file(draft_file, partial)
+    process = start_editing(good)
+    if is_deleted { remove_file(draft_file) } else { write_file(draft_file, good) }
+    expect process.wait_for_exit(2h) == 0
+    expect queued_letter() == good and read_file("{draft_file}.1") is none
+  })
+}
+
 test "a signal queues nothing, and what was saved is kept" with scenarios {
   at_desk(() => {
     process = start_editing(good)
