@@ -28,7 +28,12 @@ const delivery_is_empty = "The letter can't be queued:\n  - the section \"## Del
 const offer = "Reopen the draft? [Y/n] "
 
 // One visit to the editor, which saves, stays open for a while and exits.
-data Visit { saves: Text? = none, lasts: Duration = 0s, exit_code: u8 = 0 }
+data Visit {
+  saves: Text? = none,
+  saves_bytes: List<u8>? = none,
+  lasts: Duration = 0s,
+  exit_code: u8 = 0,
+}
 
 port Clerk {
   will(take visits: List<Visit>)
@@ -53,6 +58,7 @@ fn play_visit() -> u8 {
   file = settings.path("APP_FILE") else panic("the editor is given a file")
   visit = Clerk.visit(io.read_text(file))
   if visit.saves is some(text) { io.save(file, text) }
+  if visit.saves_bytes is some(contents) { io.save(file, contents) }
   _ = tasks.sleep(visit.lasts)
   visit.exit_code
 }
@@ -159,6 +165,29 @@ test "a draft that can't be read isn't replaced by the template" with scenarios 
     expect run_command("D1")
       == CommandResult { exit_code: 3, stderr: "rebuttal: {draft_file}: it isn't UTF-8 text\n" }
     expect scenarios.read_file_bytes(draft_file) == latin_1 and Clerk.shown.is_empty()
+  })
+}
+
+test "a letter that isn't saved as UTF-8 isn't queued, and doesn't cost the earlier draft"
+    with scenarios {
+  at_desk(() => {
+    earlier = "## Receipt\nPaid £59.\n## Delivery\n"
+    write_file(draft_file, earlier)
+
+    // In Latin-1, these are a pound sign and a no-break space, which is no body.
+    latin_1 = concat(["## Receipt\nPaid ", [0xa3], "59.\n## Delivery\n", [0xa0]])
+    Clerk.will([Visit { saves_bytes: latin_1 }, Visit {}])
+    refusal = "The letter can't be queued:\n"
+      + "  - line 2 has \u{fffd} in place of a lost character; "
+      + "retype each one, and save as UTF-8\n{offer}"
+    expect run_command("D1", input: "y\nn\n") == CommandResult {
+      exit_code: 1,
+      stdout: "The draft from before this edit is in {draft_file}.1.\n{refusal}{refusal}",
+      stderr: "rebuttal: nothing was queued; {kept}",
+    }
+
+    expect queued_letter() is none
+    expect read_file("{draft_file}.1") == earlier and read_file("{draft_file}.2") is none
   })
 }
 
