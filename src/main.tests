@@ -191,6 +191,19 @@ test "a letter that isn't saved as UTF-8 isn't queued, and doesn't cost the earl
   })
 }
 
+type Body = List<u8> where it.size <= 20
+
+test "whatever bytes the editor saves, it's those that are queued, or nothing" (body: Body)
+    with scenarios {
+  at_desk(() => {
+    saved = concat([good, "Signed: ", body])
+    Clerk.will([Visit { saves_bytes: saved }])
+    _ = run_command("D1")
+    if queued_letter() is some(queued) { expect queued.bytes == saved }
+    if body.is_ascii() and not body.has('#') { expect queued_letter() is not none }
+  })
+}
+
 test "the clerk can decline to reopen the draft" with scenarios {
   at_desk(() => {
     Clerk.will([Visit { saves: partial }, Visit { saves: good }])
