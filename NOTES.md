@@ -24,8 +24,10 @@
   match exactly, apart from spaces around it. Sections may be reordered, and others may be added.
 - Any visible character is a body, even a subheading or a sign-off. Whitespace and invisible
   characters aren't. A required section that appears twice needs a body both times.
-- The size is that of the letter as saved, in UTF-8, without its record. Nothing is stripped from it,
-  but bytes from the editor that aren't UTF-8 become U+FFFD.
+- The size is that of the letter as saved, in UTF-8, without its record. Nothing is stripped from it.
+- Bytes from the editor that aren't UTF-8 become U+FFFD (�). A letter with that character is refused,
+  wherever it came from, and the draft that it replaces is copied first. So a title in rules.json can't
+  have one.
 - The editor isn't opened for a dispute that's already late, already queued or open in another run.
 - A dispute counts as queued while its file is in queue/. The draft stays after the letter is queued.
 - An opening date in the future is accepted.

@@ -12,6 +12,7 @@ pub type Problem =
   | empty_section(Text)
   | oversized(size: Size, limit: Int)
   | late(deadline: time.Date)
+  | garbled(line_number: Int)
 
 pub fn Problem.message(self) -> Text {
   match self {
@@ -19,6 +20,8 @@ pub fn Problem.message(self) -> Text {
     :empty_section(title) => "the section \"{letter.heading_mark}{title}\" is empty"
     :oversized(size, limit) => "the letter is {size} bytes, and the network's limit is {limit}"
     :late(deadline) => "the response deadline was {deadline}"
+    :garbled(line_number) => "line {line_number} has {letter.lost_character} in place of a lost "
+      + "character; retype each one, and save as UTF-8"
   }
 }
 
@@ -33,8 +36,13 @@ pub spec fn is_in_time(case: Case, today: time.Date) -> Bool {
   time.days_between(case.dispute.opened, today) <= case.rules.reason.response_days
 }
 
+// A letter that has lost characters isn't the one that the clerk wrote.
+pub spec fn is_intact(text: Str) -> Bool {
+  every line in text.lines() { not line.contains("\u{fffd}") }
+}
+
 pub spec fn may_queue(case: Case, text: Str, today: time.Date) -> Bool {
-  is_complete(case, text) and fits(case, text) and is_in_time(case, today)
+  is_complete(case, text) and fits(case, text) and is_in_time(case, today) and is_intact(text)
 }
 
 // The last day on which a letter can be queued, or none if that's after the year 9999.
@@ -70,6 +78,10 @@ pub fn Case.problems(self, text: Str, today: time.Date) -> List<Problem> {
   var found = section_problems(self, text)
   if text.size > @rules.max_bytes { found.push(:oversized(text.size, @rules.max_bytes)) }
   if @missed_deadline(today) is some(deadline) { found.push(:late(deadline)) }
+  if text.lines().find_where(line => line.contains(letter.lost_character)) is some(at) {
+    found.push(:garbled(at + 1))
+  }
+
   found
 }
 

@@ -4,10 +4,11 @@ import file_details
 import io
 import user
 import ./disputes { Dispute }
+import ./letter
 
 // How an edit ended. A `backup` is a copy of the draft that the editor's text replaced.
 pub type Revision =
-  | finished(Text)
+  | finished(text: Text, backup: Path?)
   | conflicted(backup: Path)  // The draft was changed from elsewhere while the editor was open.
   | stopped(status: exec.ExitStatus, backup: Path?)  // It ended in an error, as vim's :cq does.
   | no_editor
@@ -69,24 +70,28 @@ pub fn load(dispute: Dispute) -> Text? {
   io.read_text(path(dispute)) catch io.Error { reason: :missing, .. } { none }
 }
 
-// Is the draft something other than the text that the editor opened on or the one that it returned?
-fn was_changed_elsewhere(dispute: Dispute, shown: Str, written: Str) -> Bool {
-  if not io.exists(path(dispute)) { return false }
-  found = io.read(path(dispute))
-  found != shown.bytes and found != written.bytes
-}
-
-// Saves what the clerk made of `shown`. If the draft has changed meanwhile, returns a copy of it.
-fn save(dispute: Dispute, shown: Str, text: Str) -> Path? {
+// Saves what the clerk made of `shown`. The draft is copied first if it has changed meanwhile, or
+// if the new text has lost characters that the draft may still have.
+fn save(dispute: Dispute, shown: Str, text: Str) -> Revision {
   claim before io.save(file, contents, _) { file == path(dispute) and contents == text.bytes }
   claim if succeeds { io.save(_, _, true) returned _ }
+  claim if succeeds and result is :finished(written, _) { written == text }
   claim if fails NotSaved(lost) { lost.text == text }
   claim never uses files except [files.read, back_up, io.save]
 
   as_cleanup(() => {
-    backup = if was_changed_elsewhere(dispute, shown, text) { back_up(dispute) } else { none }
+    var revision = Revision.finished(text, none)
+    if io.exists(path(dispute)) {
+      found = io.read(path(dispute))
+      if found != text.bytes and found != shown.bytes {
+        revision = :conflicted(back_up(dispute))
+      } else if found != text.bytes and text.contains(letter.lost_character) {
+        revision = :finished(text, back_up(dispute))
+      }
+    }
+
     io.save(path(dispute), text)
-    backup
+    revision
   }) catch cause {
     fail NotSaved { text, cause }
   }
@@ -159,17 +164,17 @@ pub fn revise(dispute: Dispute, text: Str) -> Revision {
   claim after user.any_editor(_, _, _) returned :saved(written) { save(_, _, written) called }
   claim after user.any_editor(_, _, _) returned :draft_left(_, _) { keep_working_copy called }
   claim if succeeds { keep_working_copy never failed and save never failed }
-  claim if succeeds and result is :finished(written) { save(_, _, written) returned _ }
-  claim if succeeds and result is :finished(written) {
+  claim if succeeds and result is :finished(written, _) { save(_, _, written) returned _ }
+  claim if succeeds and result is :finished(written, _) {
     user.any_editor(_, _, _) returned :saved(written)
   }
 
   claim if succeeds {
-    (result is :finished(_) | :conflicted(_)) == (user.any_editor returned :saved(_))
+    (result is :finished(_, _) | :conflicted(_)) == (user.any_editor returned :saved(_))
   }
 
   // A letter is held back if the draft was changed to something else, and only then.
-  claim if succeeds and result is :finished(written) {
+  claim if succeeds and result is :finished(written, _) {
     io.exists(path(dispute)) returned false or any io.read(file, _) returned found {
       file == path(dispute) and (found == text.bytes or found == written.bytes)
     }
@@ -181,14 +186,15 @@ pub fn revise(dispute: Dispute, text: Str) -> Revision {
     }
   }
 
-  // A save only replaces text that's been copied, that the clerk had in the editor, or that it
-  // writes again. That's judged by what's there once the editor has closed.
+  // A save only replaces text that's been copied, that it writes again, or that the clerk had in an
+  // editor which lost no characters. That's judged by what's there once the editor has closed.
   claim before io.save(_, contents, _) {
     after user.any_editor returned _ {
       io.exists(path(dispute)) returned false
         or file_details.copy_new(path(dispute), _) returned _
         or any io.read(file, _) returned found {
-          file == path(dispute) and (found == contents or found == text.bytes)
+          file == path(dispute)
+            and (found == contents or (found == text.bytes and not contents.contains("\u{fffd}")))
         }
     }
   }
@@ -196,10 +202,7 @@ pub fn revise(dispute: Dispute, text: Str) -> Revision {
   claim never uses files except [user.any_editor, save, keep_working_copy]
 
   match user.any_editor(text, folder(dispute), ".md") {
-    :saved(written) => {
-      if save(dispute, text, written) is some(backup) { return :conflicted(backup) }
-      :finished(written)
-    }
+    :saved(written) => save(dispute, text, written)
     :draft_left(working_copy, status) => :stopped(status, keep_working_copy(dispute, working_copy))
     :failed(status) => :stopped(status, none)
     :no_editor => :no_editor

@@ -4,6 +4,9 @@ import unicode
 
 pub const heading_mark = "## "
 
+// Bytes from the editor that aren't UTF-8 have become this by the time that we get the text.
+pub const lost_character = "\u{fffd}"
+
 pub type SectionState = missing | empty | filled
 
 // The code points that show nothing. They're written out here, and the code asks the libraries.

@@ -31,7 +31,7 @@ claim before drafts.revise(dispute, text) {
     and if draft is some(kept) {
       text == kept
     } else if drafts.revise called {
-      last drafts.revise returned :finished(written) and text == written
+      last drafts.revise returned :finished(written, _) and text == written
     } else {
       last template.build returned blank and text == blank
     }
@@ -47,7 +47,9 @@ claim before drafts.revise(_, _) {
 
 // A letter is only handed in as the clerk last left it, and after it has been kept as the draft.
 claim before submissions.submit(_, text) {
-  last drafts.revise(_, _) returned revision and revision is :finished(written) and written == text
+  last drafts.revise(_, _) returned revision
+    and revision is :finished(written, _)
+    and written == text
 }
 
 // The editor is only opened on a dispute that this run has locked, and then found not to be queued.
@@ -157,7 +159,10 @@ fn describe(status: exec.ExitStatus) -> Text {
 
 fn edit_letter(case: Case, text: Str) -> Text {
   match drafts.revise(case.dispute, text) {
-    :finished(written) => written
+    :finished(written, backup) => {
+      if backup is some(file) { say("The draft from before this edit is in {file}.") }
+      written
+    }
     :conflicted(backup) => {
       why = "nothing was queued, since the draft was changed while the editor was open"
       fail not_queued(case, "{why}; that version is in {backup}")
@@ -228,7 +233,7 @@ fn report(exit_code: u8, message: Str) -> u8 {
 
 fn run(id: Str) -> u8 {
   // Every letter that the clerk finishes is handed in, and the exit code says if one was queued.
-  claim after drafts.revise returned :finished(written) { submissions.submit(_, written) called }
+  claim after drafts.revise returned :finished(written, _) { submissions.submit(_, written) called }
   claim (result == 0) == (submissions.write returned _)
 
   // Text that couldn't be saved is printed, since that may be its only copy.

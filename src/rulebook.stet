@@ -1,6 +1,7 @@
 // What each card network asks of a rebuttal, as rules.json gives it.
 import json { Json }
 import unicode
+import ./letter
 
 // A title has to read back from its heading, or no letter could supply it.
 pub type Title = Text where is_title(it), "must be one line of text, with no spaces around it"
@@ -18,7 +19,10 @@ Rulebook is Json
 pub data Requirements { reason: Reason, max_bytes: ByteLimit }
 
 fn is_title(text: Str) -> Bool {
-  not text.is_blank() and not text.has_controls() and unicode.trim(text) == text
+  not text.is_blank()
+    and not text.has_controls()
+    and unicode.trim(text) == text
+    and not text.contains(letter.lost_character)
 }
 
 fn are_titles(titles: [Title]) -> Bool {

@@ -28,6 +28,7 @@ table Mistake    | good: Str           | bad: Str {
   blank_title    | `"Delivery"`        | `""`
   padded_title   | `"Delivery"`        | `"Delivery "`
   two_line_title | `"Delivery"`        | `"Deli\nvery"`
+  garbled_title  | `"Delivery"`        | `"Re\ufffdu"`
   negative_days  | `30`                | `-1`
   zero_limit     | `500`               | `0`
   no_limit       | `"max_bytes": 500,` | ""
