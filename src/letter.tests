@@ -22,6 +22,11 @@ test "text that can't be seen isn't a body" {
   expect state_of_receipt("## Receipt\n{body}\n") == :empty
 }
 
+test "what's left of a pasted picture, or a blank symbol, isn't a body" {
+  body = each("\u{fffc}", "\u{2800}\u{2800}", "\u{1d159}", "\u{fff9}\u{fffa}\u{fffb}")
+  expect state_of_receipt("## Receipt\n{body}\n") == :empty
+}
+
 test "a single character of any script is a body" {
   body = each("x", "0", "-", "#", "### Note", "é", "ש", "領", "👍", "\u{200b}.\u{a0}", "\u{fffd}")
   expect state_of_receipt("## Receipt\n{body}\n") == :filled
