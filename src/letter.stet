@@ -18,6 +18,9 @@ pub spec fn is_invisible(code: Int) -> Bool {
     or code is 0x200b..=0x200f | 0x202a..=0x202e | 0x2060..=0x206f | 0x3164 | 0xfe00..=0xfe0f
     or code is 0xfeff | 0xffa0 | 0xfff0..=0xfff8 | 0x1bca0..=0x1bca3 | 0x1d173..=0x1d17a
     or code is 0xe0000..=0xe0fff
+    or code is 0xfff9..=0xfffb | 0x13430..=0x1343f  // Other marks that only arrange text.
+    or code is 0x2800 | 0x13441..=0x13442 | 0x1d159  // Symbols that are drawn blank.
+    or code == 0xfffc  // What's left of a picture that's pasted as plain text.
     or code is 0x10fe80..=0x10feff  // Stet's stand-ins for bytes that aren't UTF-8.
 }
 
