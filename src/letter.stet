@@ -9,7 +9,7 @@ pub const lost_character = "\u{fffd}"
 
 pub type SectionState = missing | empty | filled
 
-// The code points that show nothing. They're written out here, and the code asks the libraries.
+// The code points that show nothing. They're written out here, and the code mostly asks libraries.
 pub spec fn is_invisible(code: Int) -> Bool {
   is_space(code)
     or code is 0..=0x1f | 0x7f..=0x9f  // Controls.
@@ -47,9 +47,14 @@ pub fn has_visible_text(line: Str) -> Bool {
   claim if line.is_blank() { not result }
 
   for c in line.chars {
-    if not (c.is_space() or c.is_unsafe_to_print() or unicode.is_default_ignorable(c)) {
-      return true
+    if c.is_space() or c.is_unsafe_to_print() or unicode.is_default_ignorable(c) { continue }
+
+    // These show nothing either, though Unicode doesn't count them as spaces or as ignorable.
+    if Int(c) is 0x2800 | 0xfff9..=0xfffc | 0x13430..=0x1343f | 0x13441..=0x13442 | 0x1d159 {
+      continue
     }
+
+    return true
   }
 
   false
