@@ -342,6 +342,16 @@ test "text that a killed run left is pointed out, and never removed" with scenar
   })
 }
 
+test "unsaved text that vim rescued when the terminal closed is pointed out" with scenarios {
+  at_desk(() => {
+    swap_file = "drafts/D1/.tmp-1-2-3-4-draft.md.swp"
+    write_file(swap_file, "An hour of typing")
+    declined = run_command("D1", input: "n\n")
+    expect declined.stdout.contains("\n  - {swap_file}\n")
+    expect declined.exit_code == 1 and Clerk.shown.is_empty()
+  })
+}
+
 test "text that can't be saved is printed" with scenarios {
   at_desk(() => {
     process = start_editing(good)
