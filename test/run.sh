@@ -44,6 +44,22 @@ expect_text err 'the text from before this edit is in drafts/CB%2F1/letter.md.1'
 cmp before drafts/CB%2F1/letter.md.1
 mv drafts/CB%2F1/letter.md.1 drafts/CB%2F1/letter.md
 
+# Whatever an editor rescues beside the working copy is pointed out. These are the names that vim,
+# nano, emacs and Kate use, and one that no editor does.
+echo 'echo unsaved > "$(dirname "$1")/$(printf "$RESCUE" "$(basename "$1")")"; exit 1' > rescue
+for name in .%s.swp .%s.swo %s.save %s.save.1 '#%s#' .%s.kate-swp %s.rescued; do
+  expect_exit 1 env RESCUE="$name" EDITOR='sh rescue' "$PROGRAM" CB/1 < /dev/null
+  rescued=$(grep -rl unsaved drafts)
+  expect_exit 1 env EDITOR=true "$PROGRAM" CB/1 < /dev/null
+  expect_text out "  - $rescued"
+  rm "$rescued"
+done
+
+# The backups that editors leave after an ordinary save aren't, nor are the clerk's other files.
+for name in tmp-1-draft.md~ .tmp-1-draft.md.un~ tmp-1-draft.md.bak .letter.md.swp receipt.pdf; do
+  echo other > "drafts/CB%2F1/$name"
+done
+
 # This editor replaces the file, as many do.
 cat > fill <<'END'
 awk '{ print } /^## / { print "Attached." }' "$1" > filled && mv filled "$1"
