@@ -135,12 +135,21 @@ fn keep_working_copy(dispute: Dispute, working_copy: Path) -> Path? {
   })
 }
 
-// Returns the working copies that a killed run or a power cut left. One may be newer than the
-// draft, or may be cut short, so only the clerk can choose between them.
+// Editors name a rescue file after the working copy, as in .NAME.md.swp or NAME.md.save. The backup
+// that some leave after every save holds nothing new.
+fn is_leftover(name: Str) -> Bool {
+  name.contains(".md")
+    and not name.trim_prefix(".").trim_prefix("#").starts_with("letter.md")
+    and not name.ends_with("~")
+    and not name.ends_with(".bak")
+}
+
+// Returns the working copies and rescue files that an interrupted run left. One may be newer than
+// the draft, or may be cut short, so only the clerk can choose between them.
 pub fn leftovers(dispute: Dispute) -> List<Path> {
   var found = List<Path>()
   for entry in io.list(folder(dispute)) {
-    if entry.stat.kind is :file and entry.name.ends_with(".md") and entry.name != "letter.md" {
+    if entry.stat.kind is :file and is_leftover(entry.name) {
       found.push("{folder(dispute)}/{entry.name}")
     }
   }

@@ -205,6 +205,7 @@ fn point_out_leftovers(case: Case) {
   say("An interrupted run left text that may be newer than the draft:")
   for file in leftovers { say("  - {file}") }
   say("To work from it, move it to {drafts.path(case.dispute)}. If you don't need it, delete it.")
+  say("A swap file has to be recovered by its editor first, as in: vim -r FILE")
   if not confirm("Go on without it?") { fail not_queued(case, "nothing was queued") }
 }
 
