@@ -44,6 +44,13 @@ expect_text err 'the text from before this edit is in drafts/CB%2F1/letter.md.1'
 cmp before drafts/CB%2F1/letter.md.1
 mv drafts/CB%2F1/letter.md.1 drafts/CB%2F1/letter.md
 
+# A draft that's put off stays open to the clerks who share the folder.
+chmod 664 drafts/CB%2F1/letter.md
+echo 'echo >> "$1"; exit 1' > put_off
+expect_exit 1 env EDITOR='sh put_off' "$PROGRAM" CB/1 < /dev/null
+ls -l drafts/CB%2F1/letter.md > out
+expect_text out -rw-rw-r--
+
 # Whatever an editor rescues beside the working copy is pointed out. These are the names that vim,
 # nano, emacs and Kate use, and one that no editor does.
 echo 'echo unsaved > "$(dirname "$1")/$(printf "$RESCUE" "$(basename "$1")")"; exit 1' > rescue
