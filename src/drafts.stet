@@ -75,6 +75,7 @@ pub fn load(dispute: Dispute) -> Text? {
 fn save(dispute: Dispute, shown: Str, text: Str) -> Revision {
   claim before io.save(file, contents, _) { file == path(dispute) and contents == text.bytes }
   claim if succeeds { io.save(_, _, true) returned _ }
+  claim if succeeds { result is :finished(_, _) | :conflicted(_) }
   claim if succeeds and result is :finished(written, _) { written == text }
   claim if fails NotSaved(lost) { lost.text == text }
   claim never uses files except [files.read, back_up, io.save]
@@ -118,19 +119,25 @@ fn back_up(dispute: Dispute) -> Path {
 }
 
 // An editor that crashed or ran out of space may have left only a part of the letter.
+// The working copy is private, so renaming it would shut other clerks out of the draft.
 fn keep_working_copy(dispute: Dispute, working_copy: Path) -> Path? {
-  claim before io.rename(from, to, _) { from == working_copy and to == path(dispute) }
-  claim before io.rename(_, _, _) {
+  claim before io.save(file, contents, _) {
+    file == path(dispute) and last io.read(working_copy, _) returned left and contents == left
+  }
+
+  claim before io.save(_, _, _) {
     io.exists(path(dispute)) returned false or file_details.copy_new(path(dispute), _) returned _
   }
 
-  claim if succeeds { io.rename(_, _, true) returned _ }
-  claim never uses files except [files.read, io.sync, back_up, io.rename]
+  claim before io.remove(file, _) { file == working_copy and io.save(_, _, true) returned _ }
+  claim if succeeds { io.save(_, _, true) returned _ }
+  claim never uses files except [files.read, io.sync, back_up, io.save, io.remove]
 
   as_cleanup(() => {
     io.sync(working_copy)
     backup = if io.exists(path(dispute)) { back_up(dispute) } else { none }
-    io.rename(working_copy, path(dispute))
+    io.save(path(dispute), io.read(working_copy))
+    io.remove(working_copy)
     backup
   })
 }

@@ -361,6 +361,20 @@ test "text that can't be saved is printed" with scenarios {
   })
 }
 
+test "a failed editor's text that can't be saved is left for the next run" with scenarios {
+  at_desk(() => {
+    Clerk.will([Visit { saves: good, lasts: 1h, exit_code: 1 }])
+    process = start_command("D1")
+    wait(10s)
+    set_disk_fault(:full)
+    expect process.wait_for_exit(2h) == 3
+
+    set_disk_fault(:ok)
+    leftover = run_command("D1", input: "n\n").stdout.lines()[1].trim_prefix("  - ")
+    expect read_file(leftover) == good
+  })
+}
+
 test "one clerk at a time has a dispute, and the others stay free" with scenarios {
   at_desk(() => {
     first = start_editing(good)
