@@ -9,7 +9,23 @@
 - **Where do the disputes, the networks' rules and the queue live?** The spec doesn't say, so they're
   files in the folder that the command runs in. No network's rules are built in.
 - **Can two disputes have ids that differ only in case?** They're taken as different disputes. On a disk
-  that ignores case they would share a draft and a place in the queue.
+  that ignores case they share a draft and a place in the queue: `A1` opens on `a1`'s letter, and once
+  that's queued, `a1` is refused as already queued. Such pairs could be refused instead.
+- **Should a sign-off count as evidence?** "Yours, Ann" under the last heading is taken as its body, so
+  that section passes with no evidence. The template could end with a section of its own for closing.
+- **Should a dispute stay answered once its letter is sent?** If the sender removes the file from
+  queue/, another run queues the kept draft again. A lasting record would stop that, but a letter could
+  then no longer be withdrawn by deleting its file.
+- **Should the command ask before it queues?** It queues a passing draft whenever the editor ends
+  normally, even after `:q!`, or at once if the editor doesn't wait for its window.
+- **Should the last minutes before the deadline be closed?** A letter that's checked just before
+  midnight can reach the queue just after it, and is sent later still. There's no margin.
+- **Should an opening date in the future be refused?** It's accepted, so a slip such as 2072 for 2027
+  removes the deadline.
+- **Should the editor work on letter.md itself?** It works on a temporary copy, by Stet's `user`. So
+  characters that aren't saved as UTF-8 have to be retyped, a kill just after the editor closes loses
+  that edit, and a swap file that's kept in another folder isn't pointed out. Editing in place would
+  mend these, but an editor that crashed could then damage the draft.
 
 ## Rules that must always hold
 1. A queued letter has every section that its reason code requires, and none of those is empty.
@@ -30,13 +46,15 @@
   have one.
 - The editor isn't opened for a dispute that's already late, already queued or open in another run.
 - A dispute counts as queued while its file is in queue/. The draft stays after the letter is queued.
-- An opening date in the future is accepted.
 - The dispute and its rules are read once, when the run starts. An existing draft isn't updated if
   they have changed, but it's checked against the new ones.
+- disputes.csv has to be well-formed UTF-8 CSV throughout, so a broken row stops every dispute.
 - A dispute that's listed twice is refused. So is a reason code with no sections, since a blank letter
   would pass.
 - The draft is read again before it's reopened, so you can change it while the question waits. If it's
   changed while the editor is open, that version is copied, the editor's text becomes the draft, and
   the run ends with nothing queued. A draft that isn't UTF-8 is left alone, and stops the run.
+- Any file in the draft's folder with `.md` in its name is pointed out as left by an interrupted run,
+  apart from those named after letter.md and backups that end in `~` or `.bak`.
 - At a question, Enter means yes, and the end of input means no.
 - In file names, an id is percent-encoded, so CB/1 is queued as queue/CB%2F1.json.
