@@ -127,6 +127,20 @@ test "a letter that fails is kept, and the next run starts from it" with scenari
   })
 }
 
+test "a sign-off under an empty last section isn't its evidence" with scenarios {
+  at_desk(() => {
+    signed = "{partial}\nSincerely,\nAnn Lee\n"
+    Clerk.will([Visit { saves: signed }])
+    expect run_command("D1") == CommandResult {
+      exit_code: 1,
+      stdout: "{delivery_is_empty}{offer}\n",
+      stderr: "rebuttal: nothing was queued; {kept}",
+    }
+
+    expect read_file(draft_file) == signed and queued_letter() is none
+  })
+}
+
 test "the draft is reopened until it passes" with scenarios {
   at_desk(() => {
     oversized = good.pad_end(201, 'x')
