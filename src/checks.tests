@@ -50,20 +50,28 @@ test "every problem is listed at once" {
     ]
 }
 
-table Line      | text: Str   | heads: Str? | is_body: Bool {
-  heading_a     | "## A"      | "A"         | false
-  heading_b     | "## B "     | "B"         | false
-  heading_extra | "## Extra"  | "Extra"     | false
-  prose         | "A"         | none        | true
-  blank         | ""          | none        | false
-  invisible     | " \u{200b}" | none        | false
+table Line        | text: Str        | heads: Str? | is_body: Bool {
+  heading_a       | "## A"           | "A"         | false
+  heading_b       | "## B "          | "B"         | false
+  heading_extra   | "## Extra"       | "Extra"     | false
+  prose           | "A"              | none        | true
+  blank           | ""               | none        | false
+  invisible       | " \u{200b}"      | none        | false
+  sign_off        | "Sincerely,"     | none        | false
+  signed          | "Sincerely, Ann" | none        | false
+  quoted_sign_off | "> Sincerely,"   | none        | true
 }
 
 test "the sections' problems match a simple model" (lines: List<Line>, uses_crlf: Bool) {
-  var sections = List<(Str, Bool)>()
+  var sections = List<(Str, Bool)>(), is_in_section = false
   for line in lines {
-    if line.heads is some(title) { sections.push((title, false)) }
-    if line.is_body and sections.size > 0 { sections[sections.size - 1].1 = true }
+    if line.heads is some(title) {
+      sections.push((title, false))
+      is_in_section = true
+    }
+
+    if line is :sign_off | :signed { is_in_section = false }
+    if line.is_body and is_in_section { sections[sections.size - 1].1 = true }
   }
 
   var expected = List<Problem>()

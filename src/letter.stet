@@ -66,11 +66,12 @@ pub proof fn writing_is_visible(line: Str, code: Int) {
   claim has_visible_text(line)
 }
 
-// Something visible comes after this line, and before the next heading.
+// Something visible comes after this line, and before the next heading or sign-off.
 pub spec fn is_followed_by_body(lines: [Str], heading: Int) -> Bool {
   any body in heading + 1..lines.size {
-    has_visible_text(lines[body])
-      and every between in heading + 1..=body { heading_title(lines[between]) is none }
+    has_visible_text(lines[body]) and every between in heading + 1..=body {
+      heading_title(lines[between]) is none and not lines[between].starts_with("Sincerely,")
+    }
   }
 }
 
@@ -136,4 +137,12 @@ pub fn filled_sections(lines: [Str]) -> List<Text> {
   }
 
   titles.keys()
+}
+
+// Whatever is written from a sign-off on, a section with nothing to see above it stays empty.
+pub proof fn signing_is_no_evidence(lines: [Str], title: Str, heading: Size, signed: Size) {
+  require heading < signed < lines.size, heading_title(lines[heading]) == title
+  require lines[signed].starts_with("Sincerely,")
+  require every at in heading + 1..signed { not has_visible_text(lines[at]) }
+  claim section_state(lines, title) is :empty
 }
