@@ -11,8 +11,6 @@
 - **Can two disputes have ids that differ only in case?** They're taken as different disputes. On a disk
   that ignores case they share a draft and a place in the queue: `A1` opens on `a1`'s letter, and once
   that's queued, `a1` is refused as already queued. Such pairs could be refused instead.
-- **Should a sign-off count as evidence?** "Yours, Ann" under the last heading is taken as its body, so
-  that section passes with no evidence. The template could end with a section of its own for closing.
 - **Should a dispute stay answered once its letter is sent?** If the sender removes the file from
   queue/, another run queues the kept draft again. A lasting record would stop that, but a letter could
   then no longer be withdrawn by deleting its file.
@@ -34,11 +32,13 @@
 4. What I wrote is never thrown away, whether or not the letter passes.
 5. A letter that passes is queued just as I wrote it, with a true record of its sections.
 6. A letter in the queue is never replaced or doubled, even if two clerks answer the same dispute.
+7. Nothing from a `Sincerely,` line to the next heading ever counts as evidence.
 
 ## Other rules
-- A section starts at a line that begins with `## `, and runs to the next such line. Its title has to
-  match exactly, apart from spaces around it. Sections may be reordered, and others may be added.
-- Any visible character is a body, even a subheading or a sign-off. Whitespace and invisible
+- A section starts at a line that begins with `## `, and runs to the next such line or to the
+  sign-off. Its title has to match exactly, apart from spaces around it. Sections may be reordered,
+  and others may be added.
+- Any visible character in a section is a body, even a subheading. Whitespace and invisible
   characters aren't. A required section that appears twice needs a body both times.
 - The size is that of the letter as saved, in UTF-8, without its record. Nothing is stripped from it.
 - Bytes from the editor that aren't UTF-8 become U+FFFD (�). A letter with that character is refused,

@@ -1,8 +1,9 @@
 // The layout of a letter. A line that starts with "## " heads a section, which runs to the next
-// such line.
+// such line, or to one that starts with the sign-off.
 import unicode
 
 pub const heading_mark = "## "
+pub const sign_off = "Sincerely,"
 
 // Bytes from the editor that aren't UTF-8 have become this by the time that we get the text.
 pub const lost_character = "\u{fffd}"
@@ -98,7 +99,7 @@ fn has_body(lines: [Str], heading: Size) -> Bool {
   claim result == is_followed_by_body(lines, heading)
 
   for at in heading + 1..lines.size {
-    if heading_title(lines[at]) is not none { return false }
+    if heading_title(lines[at]) is not none or lines[at].starts_with(sign_off) { return false }
     if has_visible_text(lines[at]) { return true }
   }
 

@@ -36,6 +36,16 @@ test "text in another section isn't a body" {
   expect state_of_receipt("Before\n## Receipt\n\n## Other\nAfter") == :empty
 }
 
+test "text above a sign-off is a body, and so is text under a later heading" {
+  expect state_of_receipt("## Receipt\nIt came today.\nSincerely,\nA customer\n") == :filled
+  expect state_of_receipt("## Other\nSincerely,\n## Receipt\nx") == :filled
+}
+
+test "only a line that begins with the exact sign-off ends a section" {
+  closing = each("Yours,", "Sincerely", "sincerely,", " Sincerely,", "Yours Sincerely,")
+  expect state_of_receipt("## Receipt\n{closing}\n") == :filled
+}
+
 test "a section that's repeated needs a body each time" {
   expect state_of_receipt("## Receipt\nx\n## Receipt\n") == :empty
   expect state_of_receipt("## Receipt\n## Receipt\nx") == :empty

@@ -99,7 +99,7 @@ test "a letter that passes is queued" with scenarios {
       stdout: "Queued queue/D1.json (45 of 200 bytes), with:\n  - Receipt\n  - Delivery\n",
     }
 
-    expect Clerk.shown[0].ends_with("Customer: Ann Lee\n\n## Receipt\n\n\n## Delivery\n\n")
+    expect Clerk.shown[0].ends_with("Ann Lee\n\n## Receipt\n\n\n## Delivery\n\n\nSincerely,\n")
     expect queued_letter() == good
 
     expect run_command("D1") == CommandResult {

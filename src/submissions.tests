@@ -23,6 +23,14 @@ test "a letter that passes is queued with the sections that it supplies" {
       + `","sections_supplied":["Extra","A"],"letter":"## Extra\ny\n## Unused\n## A\nx\n"}`
 }
 
+test "a sign-off stays in the letter and counts toward its size, but supplies no section" {
+  case = case_opened(0)
+  signed = "## A\nx\n## Extra\nSincerely,\nAnn Lee\n"
+  expect submit(case, signed.pad_end(41, 'x')) == :refused([:oversized(41, 40)])
+  :queued(submission) = submit(case, signed) else panic("the letter passes")
+  expect submission.letter == signed and submission.sections_supplied == ["A"]
+}
+
 test "a letter that fails leaves nothing in the queue" {
   expect submit(case_opened(0), "## B\nx") == :refused([:missing_section("A")])
   expect submit(case_opened(0), "## A\n{"x".repeat(36)}") == :refused([:oversized(41, 40)])

@@ -2,6 +2,7 @@
 import time
 import ./checks { Case }
 import ./letter
+import ./rulebook
 
 spec fn is_one_line(text: [u8]) -> Bool { not text.has('\n') and not text.has('\r') }
 
@@ -14,11 +15,13 @@ spec fn is_preamble(text: [u8]) -> Bool {
     and every line in text.line_list() { not line.starts_with("## ") }
 }
 
-// From the first heading on, there are only headings and empty lines.
+// From the first heading on, there are only headings, empty lines and the sign-off.
 spec fn has_only_headings(lines: [[u8]]) -> Bool {
   every at in 0..lines.size {
     every later in at..lines.size {
-      if lines[at].starts_with("## ") { lines[later].size == 0 or lines[later].starts_with("## ") }
+      if lines[at].starts_with("## ") {
+        lines[later].size == 0 or lines[later].starts_with("## ") or lines[later] == "Sincerely,"
+      }
     }
   }
 }
@@ -51,8 +54,8 @@ fn add_line(edit text: Text, line: Str) {
   text.add("\n")
 }
 
-// All that's filled in comes before the first heading. A hint or a closing line below one would
-// pass for evidence that the clerk never supplied.
+// All that's filled in comes before the first heading. A hint below one would pass for evidence
+// that the clerk never supplied.
 pub fn build(case: Case) -> Text {
   claim every title in case.rules.reason.sections { letter.has_heading(result.lines(), title) }
   claim every at in 0..result.lines().size {
@@ -89,7 +92,25 @@ pub fn build(case: Case) -> Text {
     add_line(edit text, "")
   }
 
+  add_line(edit text, "")
+  add_line(edit text, letter.sign_off)
+  prove text.starts_with("#")
+  prove text.lines() == text.bytes.line_list()
+  prove has_only_headings(text.bytes.line_list())
+  prove every title in case.rules.reason.sections {
+    text.bytes.line_list().has("## " + title.bytes)
+  }
+
+  prove every title in case.rules.reason.sections { letter.has_heading(text.lines(), title) } by {
+    has_its_heading(text.lines(), title)
+  }
+
   text
+}
+
+proof fn has_its_heading(lines: [Str], title: rulebook.Title) {
+  require any line in lines { line == "## " + title }
+  claim letter.has_heading(lines, title)
 }
 
 // A line break's byte is never a part of another character.

@@ -23,7 +23,7 @@ test "the template has the known details, and a heading for each piece of eviden
     == "# Chargeback rebuttal\n\n"
       + "Dispute: D1\nNetwork: red\nReason: 13.1 (Not received)\nOpened: 2027-01-05\n"
       + "Order: 1042\nCustomer: Ann Lee\n"
-      + "\n## Receipt\n\n\n## Delivery\n\n"
+      + "\n## Receipt\n\n\n## Delivery\n\n\nSincerely,\n"
 }
 
 test "each column of the dispute's row is shown under its own label" {
