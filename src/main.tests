@@ -23,6 +23,8 @@ const good = "## Receipt\nAttached.\n## Delivery\nSigned for.\n"
 const partial = "## Receipt\nAttached.\n## Delivery\n"
 const draft_file = "drafts/D1/letter.md"
 const queue_file = "queue/D1.json"
+const answered_file = "answered/D1.json"
+const already_answered = "rebuttal: dispute D1 is already answered, in {answered_file}\n"
 const kept = "the draft is kept in {draft_file}\n"
 const delivery_is_empty = "The letter can't be queued:\n  - the section \"## Delivery\" is empty\n"
 const offer = "Reopen the draft? [Y/n] "
@@ -108,6 +110,19 @@ test "a letter that passes is queued" with scenarios {
     }
 
     expect Clerk.shown.size == 1
+  })
+}
+
+test "a letter that the sender has taken isn't queued again" with scenarios {
+  at_desk(() => {
+    Clerk.will([Visit { saves: good }])
+    expect run_command("D1").exit_code == 0
+    sent = read_file(queue_file)
+    remove_file(queue_file)
+
+    expect run_command("D1") == CommandResult { exit_code: 1, stderr: already_answered }
+    expect Clerk.shown.size == 1 and queued_letter() is none
+    expect read_file(answered_file) == sent
   })
 }
 
