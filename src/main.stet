@@ -59,6 +59,13 @@ claim before drafts.revise(_, _) {
   last load_case returned case and last submissions.is_queued(case) returned false
 }
 
+// A letter is only queued if answered/ was found to have none for its dispute after the editor
+// closed, since another machine may have answered meanwhile.
+claim before submissions.write(_, _) {
+  last load_case returned case
+    and after drafts.revise returned _ { io.exists(submissions.answered_path(case)) returned false }
+}
+
 // A run tries to queue one letter at most.
 claim before submissions.write(_, _) { not submissions.write called }
 

@@ -491,9 +491,21 @@ table Letter   | text: Str | suits_red: Bool | suits_blue: Bool {
   wiped        | ""        | false           | false
 }
 
-type Action = finish(Listed, Letter) | abandon(Listed, Letter) | wait_eight_days
+type Action =
+  | finish(Listed, Letter)
+  | abandon(Listed, Letter)
+  | send(Listed)
+  | delete_copy(Listed)
+  | wait_eight_days
+
 type Actions = List<Action> where it.size <= 8
-data Files { draft: Text? = none, queued: Text? = none, queued_on: time.Date? = none }
+
+data Files {
+  draft: Text? = none,
+  queued: Text? = none,
+  queued_on: time.Date? = none,
+  answered: Text? = none,
+}
 
 test "a series of runs agrees with a plain model" (actions: Actions) with scenarios {
   at_desk(() => {
@@ -508,6 +520,17 @@ test "a series of runs agrees with a plain model" (actions: Actions) with scenar
       (listed, written, is_finished) = match action {
         :finish(listed, written) => (listed, written, true)
         :abandon(listed, written) => (listed, written, false)
+        :send(listed) => {
+          remove_file("queue/{listed.id}.json")
+          model[Int(listed)].queued = none
+          model[Int(listed)].queued_on = none
+          continue
+        }
+        :delete_copy(listed) => {
+          remove_file("answered/{listed.id}.json")
+          model[Int(listed)].answered = none
+          continue
+        }
         :wait_eight_days => {
           move_clock(8 * 24h)
           day += 8
@@ -516,7 +539,7 @@ test "a series of runs agrees with a plain model" (actions: Actions) with scenar
       }
 
       edit files = model[Int(listed)]
-      opens = files.queued is none and day <= listed.last_day
+      opens = files.queued is none and files.answered is none and day <= listed.last_day
       suits = if listed is :red { written.suits_red } else { written.suits_blue }
       queues = opens and is_finished and suits
       visits = Clerk.shown.size
@@ -529,6 +552,7 @@ test "a series of runs agrees with a plain model" (actions: Actions) with scenar
       if queues {
         files.queued = written.text
         files.queued_on = time.Date { year: 2027, month: 1, day }
+        files.answered = read_file("queue/{listed.id}.json")
       }
 
       for other in Listed.all { expect files_of(other) == model[Int(other)] }
@@ -538,10 +562,11 @@ test "a series of runs agrees with a plain model" (actions: Actions) with scenar
 
 fn files_of(listed: Listed) -> Files {
   draft = read_file("drafts/{listed.id}/letter.md")
-  record = read_file("queue/{listed.id}.json") else return Files { draft }
+  answered = read_file("answered/{listed.id}.json")
+  record = read_file("queue/{listed.id}.json") else return Files { draft, answered }
   submission = json.decode<submissions.Submission>(record)
   expect submission.dispute == listed.id and submission.network == listed.network
-  Files { draft, queued: submission.letter, queued_on: submission.queued_on }
+  Files { draft, queued: submission.letter, queued_on: submission.queued_on, answered }
 }
 
 fn bad_setup(message: Str) -> CommandResult {

@@ -29,6 +29,13 @@ pub fn path(case: Case) -> Path {
   "queue/{name}"
 }
 
+pub fn answered_path(case: Case) -> Path {
+  claim result.is_valid() and result.bytes == "answered/./" + case.dispute.id.url_coded() + ".json"
+
+  name = "{case.dispute.file_name()}.json"
+  "answered/{name}"
+}
+
 // One dispute's letter never takes another's place in the queue, and a dispute has only one place,
 // even if its details or its rules have changed.
 pub proof fn each_dispute_has_its_own_file(one: Case, other: Case) {
