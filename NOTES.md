@@ -1,6 +1,9 @@
 # Notes
 
 ## Open questions
+- **Should a queued letter that has no copy be given one?** A later run only says that it's already
+  queued. So a letter from before answered/ was kept, or one whose copy failed, can be answered again
+  once it's sent, unless it's copied by hand.
 - **Whose calendar sets the deadline?** The spec names no time zone. Today's date is taken from the
   clerk's machine. If a network counts days in a zone that's ahead of it, run with `TZ` set to that zone.
 - **Is the opening date day 0 or day 1?** It's taken as day 0, and the last day counts in full: a
@@ -11,9 +14,6 @@
 - **Can two disputes have ids that differ only in case?** They're taken as different disputes. On a disk
   that ignores case they share a draft and a place in the queue: `A1` opens on `a1`'s letter, and once
   that's queued, `a1` is refused as already queued. Such pairs could be refused instead.
-- **Should a dispute stay answered once its letter is sent?** If the sender removes the file from
-  queue/, another run queues the kept draft again. A lasting record would stop that, but a letter could
-  then no longer be withdrawn by deleting its file.
 - **Should the command ask before it queues?** It queues a passing draft whenever the editor ends
   normally, even after `:q!`, or at once if the editor doesn't wait for its window.
 - **Should the last minutes before the deadline be closed?** A letter that's checked just before
@@ -33,6 +33,8 @@
 5. A letter that passes is queued just as I wrote it, with a true record of its sections.
 6. A letter in the queue is never replaced or doubled, even if two clerks answer the same dispute.
 7. Nothing from a `Sincerely,` line to the next heading ever counts as evidence.
+8. A dispute is never queued while its file is in queue/ or answered/.
+9. The program never puts a letter in answered/ that didn't reach the queue.
 
 ## Other rules
 - A section starts at a line that begins with `## `, and runs to the next such line or to the
@@ -44,8 +46,11 @@
 - Bytes from the editor that aren't UTF-8 become U+FFFD (�). A letter with that character is refused,
   wherever it came from, and the draft that it replaces is copied first. So a title in rules.json can't
   have one.
-- The editor isn't opened for a dispute that's already late, already queued or open in another run.
-- A dispute counts as queued while its file is in queue/. The draft stays after the letter is queued.
+- The editor isn't opened for a dispute that's already late or open in another run.
+- The draft stays after the letter is queued.
+- answered/ is looked at again just before the letter is queued, so an answer from another machine
+  during the edit ends the run with exit 1. If it's only in queue/ by then, or if either folder can't
+  be looked in, the exit code is 3.
 - The dispute and its rules are read once, when the run starts. An existing draft isn't updated if
   they have changed, but it's checked against the new ones.
 - disputes.csv has to be well-formed UTF-8 CSV throughout, so a broken row stops every dispute.

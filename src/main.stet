@@ -52,11 +52,17 @@ claim before submissions.submit(_, text) {
     and written == text
 }
 
-// The editor is only opened on a dispute that this run has locked, and then found not to be queued.
+// The editor is only opened on a dispute that this run has locked, and then found to have no
+// letter in queue/ or answered/.
 claim before submissions.is_queued(case) { drafts.lock(case.dispute) returned _ }
 
+// In the other order, a letter could be copied and sent between the two looks.
+claim before submissions.is_answered(case) { submissions.is_queued(case) returned false }
+
 claim before drafts.revise(_, _) {
-  last load_case returned case and last submissions.is_queued(case) returned false
+  last load_case returned case
+    and last submissions.is_queued(case) returned false
+    and last submissions.is_answered(case) returned false
 }
 
 // A letter is only queued if answered/ was found to have none for its dispute after the editor
@@ -112,10 +118,14 @@ fn load_case(id: Str) -> Case {
   Case { dispute, rules }
 }
 
-// Saving a draft never replaces a queued letter, of this dispute or of any other.
+// Saving a draft never replaces a queued letter or its copy, of this dispute or of any other.
 pub proof fn drafts_stay_out_of_the_queue(dispute: disputes.Dispute, case: Case) {
   claim if drafts.path(dispute) returns draft and submissions.path(case) returns queued {
     draft != queued
+  }
+
+  claim if drafts.path(dispute) returns draft and submissions.answered_path(case) returns answered {
+    draft != answered
   }
 }
 
@@ -130,6 +140,13 @@ fn show_queued(case: Case, submission: submissions.Submission) {
   size = "{submission.letter.size} of {case.rules.max_bytes} bytes"
   say("Queued {submissions.path(case)} ({size}), with:")
   for title in submission.sections_supplied { say("  - {title}") }
+}
+
+fn warn_of_no_copy(case: Case, cause: io.Error) {
+  file = submissions.answered_path(case)
+  warning = "the letter is queued, but its copy couldn't be saved as {file} ({cause.unquoted()}), "
+    + "so once it's sent, nothing stops a second answer"
+  Log.line("rebuttal: warning: {system.unquoted_line(warning)}")
 }
 
 // Enter alone means yes. The end of input means no, or an unattended run would never stop.
@@ -153,6 +170,17 @@ fn confirm(question: Str) -> Bool {
 fn not_queued(case: Case, why: Str) -> Stop {
   draft = drafts.path(case.dispute)
   :not_queued(if io.exists(draft) { "{why}; the draft is kept in {draft}" } else { why })
+}
+
+fn stop_if_queued(case: Case) {
+  if submissions.is_queued(case) {
+    fail Stop.not_queued("dispute {case.dispute.id} is already queued, in {submissions.path(case)}")
+  }
+}
+
+fn already_answered(case: Case) -> Stop {
+  file = submissions.answered_path(case)
+  :not_queued("dispute {case.dispute.id} is already answered, in {file}")
 }
 
 fn describe(status: exec.ExitStatus) -> Text {
@@ -195,8 +223,15 @@ fn edit_until_queued(case: Case, first_draft: Str) {
 
     text = edit_letter(case, text)
     match submissions.submit(case, text) {
-      :queued(submission) => return show_queued(case, submission)
+      :queued(submission, copy_error) => {
+        if copy_error is some(cause) { warn_of_no_copy(case, cause) }
+        return show_queued(case, submission)
+      }
       :refused(problems) => list_problems(problems)
+      :already_answered => {
+        stop_if_queued(case)
+        fail already_answered(case)
+      }
     }
 
     if not confirm("Reopen the draft?") { fail not_queued(case, "nothing was queued") }
@@ -222,9 +257,8 @@ fn answer(case: Case) {
     fail Stop.not_queued("dispute {id} is open in another run")
   }
 
-  if submissions.is_queued(case) {
-    fail Stop.not_queued("dispute {id} is already queued, in {submissions.path(case)}")
-  }
+  stop_if_queued(case)
+  if submissions.is_answered(case) { fail already_answered(case) }
 
   // The deadline is checked again after the edit. Checking now saves writing a letter for nothing.
   if case.missed_deadline(submissions.today()) is some(deadline) {

@@ -1,6 +1,7 @@
 // These tests run the real main on a simulated machine, whose editor follows a script.
 import json
 import settings
+import sim
 import tasks
 import time
 import server/scenarios {
@@ -24,7 +25,8 @@ const partial = "## Receipt\nAttached.\n## Delivery\n"
 const draft_file = "drafts/D1/letter.md"
 const queue_file = "queue/D1.json"
 const answered_file = "answered/D1.json"
-const already_answered = "rebuttal: dispute D1 is already answered, in {answered_file}\n"
+const is_queued_already = "rebuttal: dispute D1 is already queued, in {queue_file}\n"
+const is_answered_already = "rebuttal: dispute D1 is already answered, in {answered_file}\n"
 const kept = "the draft is kept in {draft_file}\n"
 const delivery_is_empty = "The letter can't be queued:\n  - the section \"## Delivery\" is empty\n"
 const offer = "Reopen the draft? [Y/n] "
@@ -120,9 +122,52 @@ test "a letter that the sender has taken isn't queued again" with scenarios {
     sent = read_file(queue_file)
     remove_file(queue_file)
 
-    expect run_command("D1") == CommandResult { exit_code: 1, stderr: already_answered }
+    expect run_command("D1") == CommandResult { exit_code: 1, stderr: is_answered_already }
     expect Clerk.shown.size == 1 and queued_letter() is none
     expect read_file(answered_file) == sent
+  })
+}
+
+test "an earlier answer is reported before the editor opens, late or not" with scenarios {
+  (id, name) = each(("D1", "D1.json"), ("CB/7", "CB%2F7.json"))
+  opened = each("2027-01-05", "2020-01-01")
+  (folders, message) = each(
+    ("answered", "already answered, in answered"),
+    ("queue", "already queued, in queue"),
+    ("queue answered", "already queued, in queue"),
+  )
+  at_desk(() => {
+    write_file("disputes.csv", "id,network,reason_code,opened\n{id},red,13.1,{opened}\n")
+    for folder in folders.words() { write_file("{folder}/{name}", "earlier") }
+    expect run_command(id)
+      == CommandResult { exit_code: 1, stderr: "rebuttal: dispute {id} is {message}/{name}\n" }
+    expect Clerk.shown.is_empty()
+  })
+}
+
+test "deleting both files lets the clerk answer again" with scenarios {
+  at_desk(() => {
+    Clerk.will([Visit { saves: good }, Visit { saves: "{good}Again." }])
+    _ = run_command("D1")
+    remove_file(queue_file)
+    remove_file(answered_file)
+    expect run_command("D1").exit_code == 0
+    expect queued_letter() == "{good}Again." and read_file(answered_file) == read_file(queue_file)
+  })
+}
+
+test "a letter whose copy can't be saved stays queued, with a warning" with scenarios {
+  at_desk(() => {
+    write_file("answered", "This file is in the folder's way.")
+    Clerk.will([Visit { saves: good }])
+    expect run_command("D1") == CommandResult {
+      stdout: "Queued queue/D1.json (45 of 200 bytes), with:\n  - Receipt\n  - Delivery\n",
+      stderr: "rebuttal: warning: the letter is queued, but its copy couldn't be saved as "
+        + "{answered_file} (answered: it isn't a folder), so once it's sent, "
+        + "nothing stops a second answer\n",
+    }
+
+    expect queued_letter() == good
   })
 }
 
@@ -437,6 +482,44 @@ test "a letter that was queued while the editor was open isn't replaced" with sc
     write_file(queue_file, "theirs")
     expect process.wait_for_exit(2h) == 3 and process.stdout() == ""
     expect read_file(queue_file) == "theirs" and read_file(draft_file) == good
+    expect read_file(answered_file) is none
+  })
+}
+
+test "a dispute that was answered while the editor was open isn't queued" with scenarios {
+  is_sent = each(false, true)
+  at_desk(() => {
+    process = start_editing(good)
+    write_file(answered_file, "theirs")
+    if not is_sent { write_file(queue_file, "theirs") }
+    expect process.wait_for_exit(2h) == 1 and process.stdout() == ""
+    expect process.stderr() == if is_sent { is_answered_already } else { is_queued_already }
+    expect read_file(queue_file) == if is_sent { none } else { some("theirs") }
+    expect read_file(answered_file) == "theirs" and read_file(draft_file) == good
+  })
+}
+
+const last_operation = 120
+
+test "whenever a signal comes or the sender takes the letter, it has its copy" with scenarios {
+  operation = each(1..=last_operation)
+  is_signal = each(false, true)
+  at_desk(() => {
+    process = start_editing(good)
+    (_, taken) = sim.pause_at_file_operation(
+      operation,
+      1m,
+      () => process.wait_for_exit(2h),
+      _ => {
+        if is_signal { process.signal(:term) }
+        sent = read_file(queue_file)
+        if not is_signal and sent is not none { remove_file(queue_file) }
+        sent
+      },
+    )
+
+    if operation == last_operation { expect taken is none }  // So no operation was left out.
+    expect read_file(answered_file) == (read_file(queue_file) else (taken else none))
   })
 }
 
@@ -462,6 +545,10 @@ test "whatever fails, a draft survives and only a whole letter that passed is qu
     expect draft == partial or draft == edited
     if attempt.exit_code == 0 { expect queued_letter() == good }
     if queued_letter() is some(queued) { expect queued == good and draft == good }
+    if read_file(answered_file) is some(answered) { expect read_file(queue_file) == answered }
+    if attempt.exit_code == 0 and read_file(answered_file) is none {
+      expect attempt.stderr.contains("its copy couldn't be saved")
+    }
 
     Clerk.will([Visit { saves: good }])
     _ = run_command("D1", input: "y\n")
@@ -608,6 +695,7 @@ test "disputes with similar ids keep their own drafts and letters" with scenario
     for id in similar_ids {
       expect read_file("drafts/{id.percent_encode()}/letter.md") == "{good}{id}"
       expect queued_letter("queue/{id.percent_encode()}.json") == "{good}{id}"
+      expect queued_letter("answered/{id.percent_encode()}.json") == "{good}{id}"
     }
   })
 }

@@ -1,4 +1,5 @@
 // The queue of letters that are waiting to be submitted, with one file in queue/ for each dispute.
+// The sender takes that file away, so a copy in answered/ is the lasting record of the answer.
 import io
 import json { Json }
 import system
@@ -19,7 +20,10 @@ pub data Submission {
 
 Submission is Json { is_saved = true }
 
-pub type Outcome = queued(Submission) | refused(List<Problem>)
+pub type Outcome =
+  | queued(Submission, copy_error: io.Error?)  // It stays queued if its copy can't be saved.
+  | refused(List<Problem>)
+  | already_answered
 
 pub fn path(case: Case) -> Path {
   // A Path's bytes have /./ around each name that comes from data.
@@ -40,6 +44,8 @@ pub fn answered_path(case: Case) -> Path {
 // even if its details or its rules have changed.
 pub proof fn each_dispute_has_its_own_file(one: Case, other: Case) {
   claim (path(one) == path(other)) == (one.dispute.id == other.dispute.id)
+  claim (answered_path(one) == answered_path(other)) == (one.dispute.id == other.dispute.id)
+  claim answered_path(one) != path(other)
 }
 
 pub fn is_queued(case: Case) -> Bool {
@@ -48,6 +54,14 @@ pub fn is_queued(case: Case) -> Bool {
   }
 
   io.exists(path(case))
+}
+
+pub fn is_answered(case: Case) -> Bool {
+  claim if succeeds {
+    last io.exists(answered_path(case)) returned found and result == found
+  }
+
+  io.exists(answered_path(case))
 }
 
 // Returns the date in the machine's own zone.
@@ -90,13 +104,26 @@ pub fn submit(case: Case, text: Str) -> Outcome {
     every title in case.rules.reason.sections { submission.sections_supplied.has(title) }
   }
 
-  claim (succeeds and result is :queued(_)) == (write returned _)
-  claim if succeeds and result is :queued(submission) { write(_, submission) returned _ }
+  claim (succeeds and result is :queued(_, _)) == (write returned _)
+  claim if succeeds and result is :queued(submission, _) { write(_, submission) returned _ }
   claim if succeeds and result is :refused(_) {
     last today returned day and not checks.may_queue(case, text, day)
   }
 
-  claim never uses files except [files.read, io.make_folders, write]
+  claim if succeeds and result is :already_answered { is_answered(case) returned true }
+
+  // A copy is only saved once the same bytes are in the queue.
+  claim before io.save_new(file, contents, _) {
+    file == path(case)
+      or (file == answered_path(case) and io.save_new(path(case), contents, _) returned _)
+  }
+
+  claim if succeeds and result is :queued(_, copy_error) {
+    (copy_error is none) == (io.save_new(answered_path(case), _, _) returned _)
+  }
+
+  claim after write returned contents { keep_copy(case, contents) called }
+  claim never uses files except [files.read, io.make_folders, write, keep_copy]
 
   io.make_folders("queue")
   queued_on = today()
@@ -112,13 +139,18 @@ pub fn submit(case: Case, text: Str) -> Outcome {
     letter: text,
   }
 
-  write(path(case), submission)
-  :queued(submission)
+  // On a network drive, another machine's letter may have been queued and sent during the edit.
+  if is_answered(case) { return :already_answered }
+
+  contents = write(path(case), submission)
+  keep_copy(case, contents) catch cause { return :queued(submission, cause) }
+  :queued(submission, none)
 }
 
 // `io.save_new` never replaces a file, so of two clerks who answer a dispute, only one succeeds.
 // This doesn't wait for another writer, since the deadline could pass meanwhile.
-fn write(file: Path, submission: Submission) {
+// Returns the file's contents.
+fn write(file: Path, submission: Submission) -> Text {
   claim before io.save_new(target, contents, _) {
     target == file and json.try_decode<Submission>(contents) == submission
   }
@@ -127,5 +159,22 @@ fn write(file: Path, submission: Submission) {
   claim succeeds == (io.save_new returned _)
   claim never uses files except [io.save_new]
 
-  io.save_new(file, json.encode(submission), wait: 0s)
+  encoded = json.encode(submission)
+  io.save_new(file, encoded, wait: 0s)
+  encoded
+}
+
+// This doesn't read the queue's file, which the sender may have taken already. The letter is queued
+// by now, so a signal mustn't stop the copy.
+fn keep_copy(case: Case, contents: Str) {
+  claim before io.save_new(file, saved, _) {
+    file == answered_path(case) and saved == contents.bytes
+  }
+
+  claim never uses files except [io.make_folders, io.save_new]
+
+  as_cleanup(() => {
+    io.make_folders("answered")
+    io.save_new(answered_path(case), contents, wait: 0s)
+  })
 }

@@ -15,7 +15,7 @@ fn case_opened(days_ago: Int) -> Case {
 
 test "a letter that passes is queued with the sections that it supplies" {
   case = case_opened(30)
-  expect submit(case, "## Extra\ny\n## Unused\n## A\nx\n") is :queued(_)
+  expect submit(case, "## Extra\ny\n## Unused\n## A\nx\n") is :queued(_, none)
   expect is_queued(case)
   expect io.read_text("queue/CB%2F1.json")
     == `{"dispute":"CB/1","network":"red","reason_code":"13.1","queued_on":"`
@@ -27,7 +27,7 @@ test "a sign-off stays in the letter and counts toward its size, but supplies no
   case = case_opened(0)
   signed = "## A\nx\n## Extra\nSincerely,\nAnn Lee\n"
   expect submit(case, signed.pad_end(41, 'x')) == :refused([:oversized(41, 40)])
-  :queued(submission) = submit(case, signed) else panic("the letter passes")
+  :queued(submission, _) = submit(case, signed) else panic("the letter passes")
   expect submission.letter == signed and submission.sections_supplied == ["A"]
 }
 
@@ -35,12 +35,14 @@ test "a letter that fails leaves nothing in the queue" {
   expect submit(case_opened(0), "## B\nx") == :refused([:missing_section("A")])
   expect submit(case_opened(0), "## A\n{"x".repeat(36)}") == :refused([:oversized(41, 40)])
   expect submit(case_opened(31), "## A\nx") is :refused([:late(_)])
-  expect io.list_names("queue") == []
+  expect io.list_names("queue") == [] and not io.exists("answered")
 }
 
 test "a queued letter isn't replaced" {
   case = case_opened(0)
   _ = submit(case, "## A\nfirst")
+  expect submit(case, "## A\nsecond") == :already_answered
+  io.remove(answered_path(case))
   expect submit(case, "## A\nsecond") fails io.Error { reason: :exists, .. }
   expect json.decode<Submission>(io.read(path(case))).letter == "## A\nfirst"
 }

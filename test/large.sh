@@ -27,3 +27,4 @@ test ! -e queue/D200000.json
 EDITOR='cp exact' "$PROGRAM" D200000 < /dev/null > out
 grep -qF '(20000000 of 20000000 bytes)' out
 test -s queue/D200000.json
+cmp queue/D200000.json answered/D200000.json

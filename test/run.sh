@@ -74,6 +74,12 @@ END
 expect_exit 0 env EDITOR='sh fill' "$PROGRAM" CB/1 < /dev/null
 expect_text queue/CB%2F1.json '"sections_supplied":["Receipt","Delivery"]'
 
+# The dispute stays answered once the sender has taken its letter.
+mv queue/CB%2F1.json sent
+cmp sent answered/CB%2F1.json
+expect_exit 1 env EDITOR='sh fill' "$PROGRAM" CB/1 < /dev/null
+expect_text err 'dispute CB/1 is already answered, in answered/CB%2F1.json'
+
 expect_exit 1 env EDITOR='sh fill' "$PROGRAM" late < /dev/null
 expect_text err 'the response deadline was 2020-01-31'
 
