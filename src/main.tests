@@ -680,6 +680,18 @@ test "a run that can't start says why" with scenarios {
   })
 }
 
+test "a mistyped year doesn't remove the deadline" with scenarios {
+  at_desk(() => {
+    write_file("disputes.csv", "id,network,reason_code,opened\nD1,red,13.1,2072-01-05\n")
+    write_file(draft_file, partial)
+    Clerk.will([Visit { saves: good }])
+    expect run_command("D1") == bad_setup(
+      "disputes.csv: dispute D1 has the opening date 2072-01-05, which is after tomorrow"
+    )
+    expect Clerk.shown.is_empty() and read_file(draft_file) == partial and queued_letter() is none
+  })
+}
+
 // Each pair of these would share a file if a character were dropped, replaced or left as it is.
 const similar_ids = ["CB/1", "CB%2F1", "CB_1", "CB1", "CB10", "CB1.json", "../CB1", "CB1/letter.md"]
 
