@@ -7,6 +7,7 @@ import io
 import printf
 import sockets
 import system
+import time
 import zone
 import ./checks { Case, Problem }
 import ./disputes
@@ -51,6 +52,15 @@ claim before submissions.submit(_, text) {
     and revision is :finished(written, _)
     and written == text
 }
+
+// A dispute that opens after tomorrow gets no folder, no editor and no place in the queue.
+spec fn opens_by_tomorrow(dispute: disputes.Dispute) -> Bool {
+  any submissions.today returned day { time.days_between(day, dispute.opened) <= 1 }
+}
+
+claim before drafts.lock(dispute) { opens_by_tomorrow(dispute) }
+claim before drafts.revise(dispute, _) { opens_by_tomorrow(dispute) }
+claim before submissions.submit(case, _) { opens_by_tomorrow(case.dispute) }
 
 // The editor is only opened on a dispute that this run has locked, and then found to have no
 // letter in queue/ or answered/.

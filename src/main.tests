@@ -692,6 +692,26 @@ test "a mistyped year doesn't remove the deadline" with scenarios {
   })
 }
 
+test "a dispute may open as late as the clerk's tomorrow, whatever the other rows say"
+    with scenarios {
+  // In Japan, each of these is on 31 December.
+  now = each("2027-12-30T15:00:00Z", "2027-12-31T14:59:00Z")
+  opened = each("2027-12-30", "2027-12-31", "2028-01-01", "2028-01-02", "2028-12-31", "9999-12-31")
+  at_desk(["EDITOR=ed", "TZ=JST-9"], () => {
+    set_clock(now)
+    rows = "D1,red,13.1,{opened}\nD2,red,13.1,2072-01-05\n"
+    write_file("disputes.csv", "id,network,reason_code,opened\n{rows}")
+    Clerk.will([Visit { saves: good }])
+    attempt = run_command("D1")
+    if opened <= "2028-01-01" {
+      expect attempt.exit_code == 0 and queued_letter() == good
+    } else {
+      expect attempt.exit_code == 2 and attempt.stderr.contains(opened)
+      expect Clerk.shown.is_empty() and read_file(draft_file) is none and queued_letter() is none
+    }
+  })
+}
+
 // Each pair of these would share a file if a character were dropped, replaced or left as it is.
 const similar_ids = ["CB/1", "CB%2F1", "CB_1", "CB1", "CB10", "CB1.json", "../CB1", "CB1/letter.md"]
 
