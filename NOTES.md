@@ -18,8 +18,6 @@
   normally, even after `:q!`, or at once if the editor doesn't wait for its window.
 - **Should the last minutes before the deadline be closed?** A letter that's checked just before
   midnight can reach the queue just after it, and is sent later still. There's no margin.
-- **Should an opening date in the future be refused?** It's accepted, so a slip such as 2072 for 2027
-  removes the deadline.
 - **Should the editor work on letter.md itself?** It works on a temporary copy, by Stet's `user`. So
   characters that aren't saved as UTF-8 have to be retyped, a kill just after the editor closes loses
   that edit, and a swap file that's kept in another folder isn't pointed out. Editing in place would
@@ -54,6 +52,8 @@
 - The dispute and its rules are read once, when the run starts. An existing draft isn't updated if
   they have changed, but it's checked against the new ones.
 - disputes.csv has to be well-formed UTF-8 CSV throughout, so a broken row stops every dispute.
+- A mistake in the dispute's row, such as an opening date after tomorrow, is reported even if the
+  dispute is already queued or answered.
 - A dispute that's listed twice is refused. So is a reason code with no sections, since a blank letter
   would pass.
 - The draft is read again before it's reopened, so you can change it while the question waits. If it's

@@ -120,6 +120,12 @@ fn load_case(id: Str) -> Case {
   dispute_rows = io.read_text(disputes_file) catch e { fail Stop.bad_setup(e.unquoted()) }
   dispute = disputes.find(dispute_rows, id) catch e { fail Stop.bad_setup("disputes.csv: {e}") }
 
+  // A mistyped year would remove the deadline. A network's calendar may be a day ahead of ours.
+  if time.days_between(submissions.today(), dispute.opened) > 1 {
+    mistake = "dispute {id} has the opening date {dispute.opened}, which is after tomorrow"
+    fail Stop.bad_setup("disputes.csv: {mistake}")
+  }
+
   rules_json = io.read(rules_file) catch e { fail Stop.bad_setup(e.unquoted()) }
   rules = rulebook.parse(rules_json).requirements(dispute.network, dispute.reason_code) catch e {
     fail Stop.bad_setup("rules.json: {e}")
