@@ -732,6 +732,19 @@ test "disputes with similar ids keep their own drafts and letters" with scenario
   })
 }
 
+test "ids that differ only in case are refused, whatever the disk" with scenarios {
+  ignores_case = each(true, false)
+  at_desk(() => {
+    main_host().edit_disk(disk => { disk.ignores_case = ignores_case })
+    rows = "a1,red,13.1,2027-01-05\nA1,red,13.1,2027-01-05\n"
+    write_file("disputes.csv", "id,network,reason_code,opened\n{rows}")
+    write_file("drafts/a1/letter.md", good)
+    expect run_command("A1") == bad_setup("disputes.csv: the ids A1 and a1 differ only in case")
+    expect run_command("a1") == bad_setup("disputes.csv: the ids a1 and A1 differ only in case")
+    expect Clerk.shown.is_empty() and queued_letter("queue/A1.json") is none
+  })
+}
+
 test "an id that names another folder is refused before the editor opens" with scenarios {
   id = each(".", "..")
   at_desk(() => {
