@@ -55,3 +55,32 @@ test "a dispute is the one row that has its id" (rows: List<Row>, wanted: Id) {
     else => expect find(source, wanted.text) fails LookupError.listed_twice(_)
   }
 }
+
+// Some of these differ in the case of A to Z, of another letter, or of a file name's escape.
+table Spelling | id: Str {
+  upper        | "AZ/é"
+  lower        | "az/é"
+  mixed        | "aZ/é"
+  accented     | "AZ/É"
+  escaped      | "AZ%2fé"
+  bracket      | "A["
+  brace        | "A\{"
+}
+
+fn folded_file_name(id: Str) -> Text {
+  opened = time.Date { year: 2027, month: 1, day: 5 }
+  Dispute { id, network: "red", reason_code: "1", opened }.file_name().lower_ascii()
+}
+
+test "a dispute is found just if no other row would share its files on a disk that ignores case" (
+  listed: List<Spelling>,
+  wanted: Spelling,
+) {
+  rows = listed.map(spelling => " {spelling.id} ,red,1,2027-01-05\n").join("")
+  sharing = listed.filter(spelling => folded_file_name(spelling.id) == folded_file_name(wanted.id))
+  if sharing == [wanted] {
+    expect find("{header}\n{rows}", wanted.id).id == wanted.id
+  } else {
+    expect find("{header}\n{rows}", wanted.id) fails LookupError(_)
+  }
+}
