@@ -11,9 +11,9 @@
   that counts the opening date as day 1, put one day fewer in rules.json.
 - **Where do the disputes, the networks' rules and the queue live?** The spec doesn't say, so they're
   files in the folder that the command runs in. No network's rules are built in.
-- **Can two disputes have ids that differ only in case?** They're taken as different disputes. On a disk
-  that ignores case they share a draft and a place in the queue: `A1` opens on `a1`'s letter, and once
-  that's queued, `a1` is refused as already queued. Such pairs could be refused instead.
+- **Can `A1` be listed after `a1` has been taken off the list?** Only the rows of disputes.csv are
+  compared. So on a disk that ignores case, `A1` would then open on `a1`'s draft, or be refused for
+  `a1`'s answer.
 - **Should the command ask before it queues?** It queues a passing draft whenever the editor ends
   normally, even after `:q!`, or at once if the editor doesn't wait for its window.
 - **Should the last minutes before the deadline be closed?** A letter that's checked just before
@@ -55,7 +55,7 @@
 - A mistake in the dispute's row, such as an opening date after tomorrow, is reported even if the
   dispute is already queued or answered.
 - A dispute that's listed twice is refused. So is a reason code with no sections, since a blank letter
-  would pass.
+  would pass. A repeated id or a bad row is reported ahead of ids that differ only in case.
 - The draft is read again before it's reopened, so you can change it while the question waits. If it's
   changed while the editor is open, that version is copied, the editor's text becomes the draft, and
   the run ends with nothing queued. A draft that isn't UTF-8 is left alone, and stops the run.

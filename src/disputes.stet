@@ -28,7 +28,11 @@ pub fn Dispute.file_name(self) -> Text {
   @id.percent_encode()
 }
 
-pub type LookupError = no_id_column | unknown(Text) | listed_twice(Text)
+pub type LookupError =
+  | no_id_column
+  | unknown(Text)
+  | listed_twice(Text)
+  | differ_in_case(id: Text, other: Text)
 
 pub LookupError is Shown {
   fn text(self) -> LogLine {
@@ -36,6 +40,7 @@ pub LookupError is Shown {
       :no_id_column => "there is no id column"
       :unknown(id) => "there is no dispute {id}"
       :listed_twice(id) => "dispute {id} is listed more than once"
+      :differ_in_case(id, other) => "the ids {id} and {other} differ only in case"
     }
   }
 }
@@ -61,15 +66,23 @@ pub fn find(source: Str, id: Str) -> Dispute {
 
   var rows = csv.named_reader(source, ',')
   rows.rename_columns(name => name.trim().lower_ascii())
-  var found: Dispute? = none
+  var found: Dispute? = none, look_alike: Text? = none
   while rows.next() {
     row_id = rows.get("id") else fail LookupError.no_id_column
-    if row_id.trim() != id { continue }
+    if row_id.trim() != id {
+      if row_id.trim().equals_no_case_ascii(id) { look_alike = row_id.trim() }
+      continue
+    }
+
     if found is not none { fail LookupError.listed_twice(id) }
 
     // Decoding would leave a line break at the end of the id, which would then name other files.
     found = Dispute { ..rows.decode<Dispute>(options), id }
   }
 
-  found else fail LookupError.unknown(id)
+  dispute = found else fail LookupError.unknown(id)
+
+  // On a disk that ignores case, the two would share a draft and a place in the queue.
+  if look_alike is some(other) { fail LookupError.differ_in_case(id, other) }
+  dispute
 }

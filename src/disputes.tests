@@ -46,8 +46,16 @@ test "a dispute is the one row that has its id" (rows: List<Row>, wanted: Id) {
     if row.id == wanted { matches.push(at) }
   }
 
+  look_alike: Id? = match wanted {
+    :plain => :lower
+    :lower => :plain
+    :longer => none
+  }
+
   match matches {
     [] => expect find(source, wanted.text) fails LookupError.unknown(_)
+    [_] if look_alike is some(other) and rows.any(row => row.id == other) =>
+      expect find(source, wanted.text) fails LookupError.differ_in_case(wanted.text, other.text)
     [at] => {
       found = find(source, wanted.text)
       expect found.network == "net{at}" and found.reason_code == "code{at}"

@@ -745,6 +745,16 @@ test "ids that differ only in case are refused, whatever the disk" with scenario
   })
 }
 
+test "mistakes in other rows don't stop a dispute, and its id has to match exactly" with scenarios {
+  at_desk(() => {
+    rows = "a1,red,13.1,2027-01-05\nA1,red,13.1,2072-01-05\nB2,red,13.1,2020-01-01\n"
+    write_file("disputes.csv", "id,network,reason_code,opened\n{rows}")
+    expect run_command("B2")
+      == CommandResult { exit_code: 1, stderr: "rebuttal: the response deadline was 2020-01-31\n" }
+    expect run_command("b2") == bad_setup("disputes.csv: there is no dispute b2")
+  })
+}
+
 test "an id that names another folder is refused before the editor opens" with scenarios {
   id = each(".", "..")
   at_desk(() => {
