@@ -201,6 +201,19 @@ test "a sign-off under an empty last section isn't its evidence" with scenarios 
   })
 }
 
+test "a section with no name is neither recorded nor listed" with scenarios {
+  at_desk(() => {
+    Clerk.will([Visit { saves: "{good}## \nmore\n" }])
+    expect run_command("D1") == CommandResult {
+      stdout: "Queued queue/D1.json (54 of 200 bytes), with:\n  - Receipt\n  - Delivery\n",
+    }
+
+    expect read_file(queue_file) is some(record)
+      and record.contains(`"sections_supplied":["Receipt","Delivery"]`)
+    expect queued_letter() == "{good}## \nmore\n"
+  })
+}
+
 test "the draft is reopened until it passes" with scenarios {
   at_desk(() => {
     oversized = good.pad_end(201, 'x')
