@@ -54,6 +54,7 @@ table Line        | text: Str        | heads: Str? | is_body: Bool {
   heading_a       | "## A"           | "A"         | false
   heading_b       | "## B "          | "B"         | false
   heading_extra   | "## Extra"       | "Extra"     | false
+  no_title        | "## \t\u{a0}"    | ""          | false
   prose           | "A"              | none        | true
   blank           | ""               | none        | false
   invisible       | " \u{200b}"      | none        | false
@@ -62,7 +63,10 @@ table Line        | text: Str        | heads: Str? | is_body: Bool {
   quoted_sign_off | "> Sincerely,"   | none        | true
 }
 
-test "the sections' problems match a simple model" (lines: List<Line>, uses_crlf: Bool) {
+test "the sections' problems and their record match a simple model" (
+  lines: List<Line>,
+  uses_crlf: Bool,
+) {
   var sections = List<(Str, Bool)>(), is_in_section = false
   for line in lines {
     if line.heads is some(title) {
@@ -85,4 +89,11 @@ test "the sections' problems match a simple model" (lines: List<Line>, uses_crlf
 
   text = lines.map(line => line.text).join(if uses_crlf { "\r\n" } else { "\n" })
   expect case_with(limit: Int.max_value()).problems(text, date("2027-01-02")) == expected
+
+  var supplied = List<Text>()
+  for (title, has_body) in sections {
+    if has_body and title != "" { supplied.push_unique(title) }
+  }
+
+  expect letter.filled_sections(text.lines()) == supplied
 }

@@ -87,9 +87,10 @@ pub spec fn supplies(lines: [Str], title: Str) -> Bool {
   }
 }
 
-// One of the lines before `end` is a heading with this title, and has a body.
+// One of the lines before `end` is a heading with this title, and has a body. A heading with no
+// title ends the section above it, but names none of its own.
 pub spec fn is_filled_before(lines: [Str], title: Str, end: Int) -> Bool {
-  any at in 0..min(end, lines.size) {
+  title != "" and any at in 0..min(end, lines.size) {
     heading_title(lines[at]) == title and is_followed_by_body(lines, at)
   }
 }

@@ -104,6 +104,9 @@ pub fn submit(case: Case, text: Str) -> Outcome {
     every title in case.rules.reason.sections { submission.sections_supplied.has(title) }
   }
 
+  // Nor do they find a section with no name.
+  claim before write(_, submission) { not submission.sections_supplied.has("") }
+
   claim (succeeds and result is :queued(_, _)) == (write returned _)
   claim if succeeds and result is :queued(submission, _) { write(_, submission) returned _ }
   claim if succeeds and result is :refused(_) {
