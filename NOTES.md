@@ -38,6 +38,8 @@
 - A section starts at a line that begins with `## `, and runs to the next such line or to the
   sign-off. Its title has to match exactly, apart from spaces around it. Sections may be reordered,
   and others may be added.
+- A heading with only spaces after `## ` ends the section above it, but is neither recorded nor listed.
+  Any other character is a name, even one that doesn't show.
 - Any visible character in a section is a body, even a subheading. Whitespace and invisible
   characters aren't. A required section that appears twice needs a body both times.
 - The size is that of the letter as saved, in UTF-8, without its record. Nothing is stripped from it.

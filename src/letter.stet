@@ -121,7 +121,7 @@ pub fn section_state(lines: [Str], title: Str) -> SectionState {
   state
 }
 
-// Returns the titles of the sections that have a body, required or not, in the letter's order.
+// Returns the titles of the named sections that have a body, required or not, in their order.
 pub fn filled_sections(lines: [Str]) -> List<Text> {
   claim every title: Text {
     result.has(title) == is_filled_before(lines, title, lines.size)
@@ -135,7 +135,9 @@ pub fn filled_sections(lines: [Str]) -> List<Text> {
   for at, line in lines {
     invariant every title: Text { titles.has(title) == is_filled_before(lines, title, at) }
 
-    if heading_title(line) is some(title) and has_body(lines, at) { titles.add(title) }
+    if heading_title(line) is some(title) and title != "" and has_body(lines, at) {
+      titles.add(title)
+    }
   }
 
   titles.keys()
