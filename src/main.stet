@@ -72,7 +72,7 @@ claim before submissions.is_answered(case) { submissions.is_queued(case) returne
 claim before drafts.revise(_, _) {
   last load_case returned case
     and last submissions.is_queued(case) returned false
-    and last submissions.is_answered(case) returned false
+    and submissions.is_answered(case) returned false
 }
 
 // A letter is only queued if answered/ was found to have none for its dispute after the editor
