@@ -4,24 +4,9 @@
 - **Should a queued letter that has no copy be given one?** A later run only says that it's already
   queued. So a letter from before answered/ was kept, or one whose copy failed, can be answered again
   once it's sent, unless it's copied by hand.
-- **Whose calendar sets the deadline?** The spec names no time zone. Today's date is taken from the
-  clerk's machine. If a network counts days in a zone that's ahead of it, run with `TZ` set to that zone.
-- **Is the opening date day 0 or day 1?** It's taken as day 0, and the last day counts in full: a
-  dispute opened on 1 January with 30 days can be answered until the end of 31 January. For a network
-  that counts the opening date as day 1, put one day fewer in rules.json.
-- **Where do the disputes, the networks' rules and the queue live?** The spec doesn't say, so they're
-  files in the folder that the command runs in. No network's rules are built in.
 - **Can `A1` be listed after `a1` has been taken off the list?** Only the rows of disputes.csv are
   compared. So on a disk that ignores case, `A1` would then open on `a1`'s draft, or be refused for
   `a1`'s answer.
-- **Should the command ask before it queues?** It queues a passing draft whenever the editor ends
-  normally, even after `:q!`, or at once if the editor doesn't wait for its window.
-- **Should the last minutes before the deadline be closed?** A letter that's checked just before
-  midnight can reach the queue just after it, and is sent later still. There's no margin.
-- **Should the editor work on letter.md itself?** It works on a temporary copy, by Stet's `user`. So
-  characters that aren't saved as UTF-8 have to be retyped, a kill just after the editor closes loses
-  that edit, and a swap file that's kept in another folder isn't pointed out. Editing in place would
-  mend these, but an editor that crashed could then damage the draft.
 
 ## Rules that must always hold
 1. A queued letter has every section that its reason code requires, and none of those is empty.
@@ -35,6 +20,12 @@
 9. The program never puts a letter in answered/ that didn't reach the queue.
 
 ## Other rules
+- Today's date is the clerk's machine's, in its own zone or the one in `TZ`. The opening date is day 0,
+  and the last day counts in full, with no margin before midnight: a dispute opened on 1 January with
+  30 days can be answered until the end of 31 January.
+- A passing draft is queued without a question whenever the editor ends normally, even after `:q!`.
+- The editor works on a temporary copy of the draft. A swap file that it keeps in another folder isn't
+  pointed out.
 - A section starts at a line that begins with `## `, and runs to the next such line or to the
   sign-off. Its title has to match exactly, apart from spaces around it. Sections may be reordered,
   and others may be added.
