@@ -1,23 +1,22 @@
 # Notes
 
 ## Open questions
-- **Should a queued letter that has no copy be given one?** A later run only says that it's already
-  queued. So a letter from before answered/ was kept, or one whose copy failed, can be answered again
-  once it's sent, unless it's copied by hand.
-- **Can `A1` be listed after `a1` has been taken off the list?** Only the rows of disputes.csv are
-  compared. So on a disk that ignores case, `A1` would then open on `a1`'s draft, or be refused for
-  `a1`'s answer.
+None.
 
 ## Rules that must always hold
 1. A queued letter has every section that its reason code requires, and none of those is empty.
-2. A queued letter is never larger than the network's limit in bytes.
+2. A queued letter and its exhibits together never exceed the network's limit in bytes.
 3. Nothing is queued after the response deadline, even if it passed while the editor was open.
 4. What I wrote is never thrown away, whether or not the letter passes.
 5. A letter that passes is queued just as I wrote it, with a true record of its sections.
 6. A letter in the queue is never replaced or doubled, even if two clerks answer the same dispute.
-7. Nothing from a `Sincerely,` line to the next heading ever counts as evidence.
+7. Nothing from a `Sincerely,` line to the next heading ever counts as a section's evidence. An exhibit
+   that's cited there is sent, but no section holds that citation.
 8. A dispute is never queued while its file is in queue/ or answered/.
 9. The program never puts a letter in answered/ that didn't reach the queue.
+10. A queued letter carries exactly the exhibits that it cites, all from its own dispute's folder, with
+    the very bytes that were checked.
+11. The program never changes an exhibit, and checking creates or changes no file.
 
 ## Other rules
 - Today's date is the clerk's machine's, in its own zone or the one in `TZ`. The opening date is day 0,
@@ -32,8 +31,22 @@
 - A heading with only spaces after `## ` ends the section above it, but is neither recorded nor listed.
   Any other character is a name, even one that doesn't show.
 - Any visible character in a section is a body, even a subheading. Whitespace and invisible
-  characters aren't. A required section that appears twice needs a body both times.
-- The size is that of the letter as saved, in UTF-8, without its record. Nothing is stripped from it.
+  characters aren't, and nor is a line that begins with `Exhibit:`. A required section that appears
+  twice needs a body both times, but a citation in only one place.
+- The size is that of the letter as saved, in UTF-8, plus each cited exhibit's own bytes, once. The
+  record and base64 don't count. Nothing is stripped from the letter.
+- Problems are listed in this order: missing and empty sections, sections that cite no exhibit, missing
+  and empty exhibits, uncited exhibits, the size, the deadline and lost characters.
+- The spaces around a cited name are the same ones as around a title, so a file whose name begins or
+  ends with one has to be renamed before it can be cited. So does one whose name isn't UTF-8.
+- An exhibit that can't be opened gives exit 3 in place of any problems, even if it isn't cited. So
+  does a cited one whose size changes in the instant between being measured and being read.
+- If exhibits/ID is itself a link, the exit code is 3, since it could lead to another dispute's files.
+  If it's a plain file, there are no exhibits. exhibits/ may be a link.
+- A wrong title in any reason code's `needs_exhibit` stops every dispute, as other mistakes in
+  rules.json do. A title may be repeated there.
+- `--check` looks only at the kept draft. It doesn't see text in an open editor, or point out what an
+  interrupted run left.
 - Bytes from the editor that aren't UTF-8 become U+FFFD (�). A letter with that character is refused,
   wherever it came from, and the draft that it replaces is copied first. So a title in rules.json can't
   have one.
