@@ -1,4 +1,4 @@
-// rebuttal DISPUTE
+// rebuttal [--check] DISPUTE
 //
 // Opens a dispute's rebuttal letter in the clerk's editor, and queues it if it passes the checks.
 import cli
@@ -16,6 +16,11 @@ import ./rulebook
 import ./submissions
 import ./template
 
+// The run is a check just if the clerk asked for one.
+claim before run(given) {
+  any cli.read<Options>(_, _, _, _, _) returned options { options == given }
+}
+
 // The only case that's loaded is the one that the clerk named.
 claim before load_case(id) {
   any cli.read<Options>(_, _, _, _, _) returned options { options.dispute == id }
@@ -24,6 +29,7 @@ claim before load_case(id) {
 // No other dispute's draft is touched, and the letter is checked and queued as that case.
 claim before drafts.revise(dispute, _) { last load_case returned case and case.dispute == dispute }
 claim before submissions.submit(submitted, _) { last load_case returned case and case == submitted }
+claim before check_draft(checked) { last load_case returned case and case == checked }
 
 // The editor opens on the kept draft. If there's none, it opens on what the clerk last wrote in
 // this run, and only on the template if there's neither.
@@ -63,8 +69,12 @@ claim before drafts.revise(dispute, _) { opens_by_tomorrow(dispute) }
 claim before submissions.submit(case, _) { opens_by_tomorrow(case.dispute) }
 
 // The editor is only opened on a dispute that this run has locked, and then found to have no
-// letter in queue/ or answered/.
-claim before submissions.is_queued(case) { drafts.lock(case.dispute) returned _ }
+// letter in queue/ or answered/. A check takes no lock, and opens no editor.
+claim before submissions.is_queued(case) {
+  drafts.lock(case.dispute) returned _ or check_draft called
+}
+
+claim before drafts.revise(_, _) { not check_draft called }
 
 // In the other order, a letter could be copied and sent between the two looks.
 claim before submissions.is_answered(case) { submissions.is_queued(case) returned false }
@@ -91,6 +101,7 @@ claim never uses files except [files.read, drafts.lock, drafts.revise, submissio
 // Drafts the rebuttal letter for a chargeback in your editor, checks it and queues it. Run it in
 // the folder that has disputes.csv and rules.json.
 data Options {
+  check: Bool,    // only check the kept draft and its exhibits, and change nothing
   dispute: Text,  // the dispute's id in disputes.csv
 }
 
@@ -152,9 +163,8 @@ fn list_problems(problems: [Problem]) {
   for problem in problems { say("  - {problem.message()}") }
 }
 
-fn show_queued(case: Case, submission: submissions.Submission) {
-  size = "{submission.letter.size} of {case.rules.max_bytes} bytes"
-  say("Queued {submissions.path(case)} ({size}), with:")
+fn show_contents(status: Str, case: Case, submission: submissions.Submission) {
+  say("{status} ({submission.letter.size} of {case.rules.max_bytes} bytes), with:")
   for title in submission.sections_supplied { say("  - {title}") }
 }
 
@@ -241,7 +251,7 @@ fn edit_until_queued(case: Case, first_draft: Str) {
     match submissions.submit(case, text) {
       :queued(submission, copy_error) => {
         if copy_error is some(cause) { warn_of_no_copy(case, cause) }
-        return show_queued(case, submission)
+        return show_contents("Queued {submissions.path(case)}", case, submission)
       }
       :refused(problems) => list_problems(problems)
       :already_answered => {
@@ -267,12 +277,7 @@ fn point_out_leftovers(case: Case) {
   if not confirm("Go on without it?") { fail not_queued(case, "nothing was queued") }
 }
 
-fn answer(case: Case) {
-  id = case.dispute.id
-  _lock = drafts.lock(case.dispute) catch io.Error { reason: :busy, .. } {
-    fail Stop.not_queued("dispute {id} is open in another run")
-  }
-
+fn stop_if_closed(case: Case) {
   stop_if_queued(case)
   if submissions.is_answered(case) { fail already_answered(case) }
 
@@ -280,24 +285,68 @@ fn answer(case: Case) {
   if case.missed_deadline(submissions.today()) is some(deadline) {
     fail not_queued(case, Problem.late(deadline).message())
   }
+}
 
+fn answer(case: Case) {
+  id = case.dispute.id
+  _lock = drafts.lock(case.dispute) catch io.Error { reason: :busy, .. } {
+    fail Stop.not_queued("dispute {id} is open in another run")
+  }
+
+  stop_if_closed(case)
   point_out_leftovers(case)
   edit_until_queued(case, drafts.load(case.dispute) else template.build(case))
+}
+
+// Returns whether the kept draft could be queued. It takes no lock, since a draft is saved whole.
+fn check_draft(case: Case) -> Bool {
+  claim before submissions.review(reviewed, text) {
+    reviewed == case and last drafts.load(case.dispute) returned draft and draft == text
+  }
+
+  claim (succeeds and result) == (submissions.review returned :ready(_))
+
+  stop_if_closed(case)
+  id = case.dispute.id
+  text = drafts.load(case.dispute) else fail Stop.not_queued("dispute {id} has no draft")
+  verdict = submissions.review(case, text)
+  match verdict {
+    :ready(submission) => show_contents("Ready", case, submission)
+    :refused(problems) => list_problems(problems)
+  }
+
+  verdict is :ready(_)
 }
 
 fn report(exit_code: u8, message: Str) -> u8 {
   io.report(exit_code, "rebuttal: {system.unquoted_line(message)}")
 }
 
-fn run(id: Str) -> u8 {
+fn run(options: Options) -> u8 {
   // Every letter that the clerk finishes is handed in, and the exit code says if one was queued.
   claim after drafts.revise returned :finished(written, _) { submissions.submit(_, written) called }
-  claim (result == 0) == (submissions.write returned _)
+  claim if not options.check { (result == 0) == (submissions.write returned _) }
+  claim if options.check { (result == 0) == (submissions.review returned :ready(_)) }
+
+  // A check calls none of the three functions that may change files, and asks nothing.
+  claim if options.check {
+    drafts.lock never called
+      and drafts.revise never called
+      and submissions.submit never called
+      and confirm never called
+  }
 
   // Text that couldn't be saved is printed, since that may be its only copy.
   claim after drafts.save(_, _, text) failed _ { Console.print(text) called }
 
-  answer(load_case(id)) catch failure {
+  {
+    case = load_case(options.dispute)
+    if options.check {
+      return if check_draft(case) { 0 } else { 1 }
+    }
+
+    answer(case)
+  } catch failure {
     return match failure {
       Stop(:not_queued(message)) => report(1, message)
       Stop(:bad_setup(message)) => report(2, message)
@@ -317,7 +366,7 @@ fn main() -> u8 {
   options = cli.read<Options>("rebuttal") catch e { return cli.report(e) }
 
   // If the terminal is closed, what the clerk has saved in the editor still has to be kept.
-  (exit_code, received) = sockets.until_signal([:int, :term, :hup], 10s, () => run(options.dispute))
+  (exit_code, received) = sockets.until_signal([:int, :term, :hup], 10s, () => run(options))
   if received is some(signal) { Signals.exit_with_signal(signal) }
   exit_code
 }

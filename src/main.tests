@@ -775,3 +775,59 @@ test "an id that names another folder is refused before the editor opens" with s
     expect run_command(id).exit_code == 3 and Clerk.shown.is_empty()
   })
 }
+
+const good_is_ready = "Ready (45 of 200 bytes), with:\n  - Receipt\n  - Delivery\n"
+
+// Runs `--check`, which mustn't touch the disk, open the editor or take the answer that's typed.
+fn check(id: Str = "D1") -> CommandResult {
+  var changes = 0
+  main_host().edit_disk(disk => { changes = disk.changes_tried })
+  visits = Clerk.shown.size
+  checked = run_command("--check {id}", input: "y\n")
+  main_host().edit_disk(disk => { expect disk.changes_tried == changes })
+  expect Clerk.shown.size == visits
+  checked
+}
+
+test "a check says where the kept draft stands, and needs no editor" with scenarios {
+  at_desk([], () => {
+    expect check() == CommandResult { exit_code: 1, stderr: "rebuttal: dispute D1 has no draft\n" }
+    write_file(draft_file, partial)
+    write_file("drafts/D1/.tmp-1-2-3-4-draft.md.swp", "An hour of typing")
+    expect check() == CommandResult { exit_code: 1, stdout: delivery_is_empty }
+    write_file(draft_file, good)
+    expect check() == CommandResult { stdout: good_is_ready }
+    write_file(draft_file, [0xe9])
+    expect check()
+      == CommandResult { exit_code: 3, stderr: "rebuttal: {draft_file}: it isn't UTF-8 text\n" }
+  })
+}
+
+test "a check first reports a mistake, or a queued, answered or late dispute" with scenarios {
+  has_draft = each(false, true)
+  at_desk(() => {
+    if has_draft { write_file(draft_file, good) }
+    set_clock("2027-02-01T12:00:00Z")
+    late = "rebuttal: the response deadline was 2027-01-31"
+    expect check() == CommandResult {
+      exit_code: 1,
+      stderr: if has_draft { "{late}; {kept}" } else { "{late}\n" },
+    }
+
+    write_file(answered_file, "earlier")
+    expect check() == CommandResult { exit_code: 1, stderr: is_answered_already }
+    write_file(queue_file, "earlier")
+    expect check() == CommandResult { exit_code: 1, stderr: is_queued_already }
+    write_file("rules.json", rules_json.replace("red", "blue"))
+    expect check() == bad_setup("rules.json: there is no network red")
+  })
+}
+
+test "a check works while another run has the dispute open, and doesn't disturb it" with scenarios {
+  at_desk(() => {
+    write_file(draft_file, partial)
+    process = start_editing(good)
+    expect check() == CommandResult { exit_code: 1, stdout: delivery_is_empty }
+    expect process.wait_for_exit(2h) == 0 and queued_letter() == good
+  })
+}

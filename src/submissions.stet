@@ -20,6 +20,8 @@ pub data Submission {
 
 Submission is Json { is_saved = true }
 
+pub type Verdict = ready(Submission) | refused(List<Problem>)
+
 pub type Outcome =
   | queued(Submission, copy_error: io.Error?)  // It stays queued if its copy can't be saved.
   | refused(List<Problem>)
@@ -89,7 +91,34 @@ spec fn records(submission: Submission, case: Case, text: Str, day: time.Date) -
     }
 }
 
-// Queues the letter if it passes. The date is read here, since editing can run past the deadline.
+// Checks the letter, and returns what would be queued if it passes. The date is read here, since
+// editing can run past the deadline.
+pub fn review(case: Case, text: Str) -> Verdict {
+  claim if succeeds {
+    last today returned day and (result is :ready(_)) == checks.may_queue(case, text, day)
+  }
+
+  claim if succeeds and result is :ready(submission) {
+    last today returned day and records(submission, case, text, day)
+  }
+
+  claim never uses files except [files.read]
+
+  queued_on = today()
+  problems = case.problems(text, queued_on)
+  if not problems.is_empty() { return :refused(problems) }
+
+  :ready(Submission {
+    dispute: case.dispute.id,
+    network: case.dispute.network,
+    reason_code: case.dispute.reason_code,
+    queued_on,
+    sections_supplied: letter.filled_sections(text.lines()),
+    letter: text,
+  })
+}
+
+// Queues the letter if it passes.
 pub fn submit(case: Case, text: Str) -> Outcome {
   claim before write(_, submission) {
     last today returned day
@@ -129,17 +158,9 @@ pub fn submit(case: Case, text: Str) -> Outcome {
   claim never uses files except [files.read, io.make_folders, write, keep_copy]
 
   io.make_folders("queue")
-  queued_on = today()
-  problems = case.problems(text, queued_on)
-  if not problems.is_empty() { return :refused(problems) }
-
-  submission = Submission {
-    dispute: case.dispute.id,
-    network: case.dispute.network,
-    reason_code: case.dispute.reason_code,
-    queued_on,
-    sections_supplied: letter.filled_sections(text.lines()),
-    letter: text,
+  submission = match review(case, text) {
+    :ready(passed) => passed
+    :refused(problems) => return :refused(problems)
   }
 
   // On a network drive, another machine's letter may have been queued and sent during the edit.
