@@ -1,9 +1,11 @@
 // The layout of a letter. A line that starts with "## " heads a section, which runs to the next
-// such line, or to one that starts with the sign-off.
+// such line, or to one that starts with the sign-off. A line that starts with "Exhibit:" cites a
+// file.
 import unicode
 
 pub const heading_mark = "## "
 pub const sign_off = "Sincerely,"
+pub const exhibit_mark = "Exhibit:"
 
 // Bytes from the editor that aren't UTF-8 have become this by the time that we get the text.
 pub const lost_character = "\u{fffd}"
@@ -42,6 +44,15 @@ pub fn heading_title(line: Str) -> Str? {
   unicode.trim(rest)
 }
 
+// Returns the exhibit's name if this line cites one.
+pub fn cited_name(line: Str) -> Str? {
+  claim (result is not none) == (line.starts_with("Exhibit:") and unicode.trim(line[8..]) != "")
+  claim if result is some(name) { name == unicode.trim(line[8..]) }
+
+  name = unicode.trim(try line.strip_prefix(exhibit_mark))
+  if name.is_empty() { none } else { name }
+}
+
 // Pasted text often has characters that show nothing, such as a zero-width space.
 pub fn has_visible_text(line: Str) -> Bool {
   claim result == any code in utf8_chars(line) { not is_invisible(code) }
@@ -67,12 +78,15 @@ pub proof fn writing_is_visible(line: Str, code: Int) {
   claim has_visible_text(line)
 }
 
-// Something visible comes after this line, and before the next heading or sign-off.
+// Something visible, other than an `Exhibit:` line, comes after this line and before the next
+// heading or sign-off.
 pub spec fn is_followed_by_body(lines: [Str], heading: Int) -> Bool {
   any body in heading + 1..lines.size {
-    has_visible_text(lines[body]) and every between in heading + 1..=body {
-      heading_title(lines[between]) is none and not lines[between].starts_with("Sincerely,")
-    }
+    has_visible_text(lines[body])
+      and not lines[body].starts_with("Exhibit:")
+      and every between in heading + 1..=body {
+        heading_title(lines[between]) is none and not lines[between].starts_with("Sincerely,")
+      }
   }
 }
 
@@ -101,7 +115,7 @@ fn has_body(lines: [Str], heading: Size) -> Bool {
 
   for at in heading + 1..lines.size {
     if heading_title(lines[at]) is not none or lines[at].starts_with(sign_off) { return false }
-    if has_visible_text(lines[at]) { return true }
+    if has_visible_text(lines[at]) and not lines[at].starts_with(exhibit_mark) { return true }
   }
 
   false
@@ -143,10 +157,40 @@ pub fn filled_sections(lines: [Str]) -> List<Text> {
   titles.keys()
 }
 
+pub spec fn cites(lines: [Str], name: Str) -> Bool {
+  any at in 0..lines.size { cited_name(lines[at]) == name }
+}
+
+// Returns the names that are cited anywhere in the letter, in order of first citation.
+pub fn citations(lines: [Str]) -> List<Text> {
+  claim every name: Text { result.has(name) == cites(lines, name) }
+  claim every at in 0..result.size {
+    every earlier in 0..at { result[earlier] != result[at] }
+  }
+
+  var names = Set<Text>()
+  for at, line in lines {
+    invariant every name: Text {
+      names.has(name) == any seen in 0..at { cited_name(lines[seen]) == name }
+    }
+
+    if cited_name(line) is some(name) { names.add(name) }
+  }
+
+  names.keys()
+}
+
 // Whatever is written from a sign-off on, a section with nothing to see above it stays empty.
 pub proof fn signing_is_no_evidence(lines: [Str], title: Str, heading: Size, signed: Size) {
   require heading < signed < lines.size, heading_title(lines[heading]) == title
   require lines[signed].starts_with("Sincerely,")
   require every at in heading + 1..signed { not has_visible_text(lines[at]) }
+  claim section_state(lines, title) is :empty
+}
+
+// However many exhibits a section cites, it stays empty without the clerk's own words.
+pub proof fn citing_is_no_body(lines: [Str], title: Str, heading: Size) {
+  require heading < lines.size, heading_title(lines[heading]) == title
+  require every at in heading + 1..lines.size { lines[at].starts_with("Exhibit:") }
   claim section_state(lines, title) is :empty
 }

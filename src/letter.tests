@@ -55,3 +55,22 @@ test "a section that's repeated needs a body each time" {
 test "filled sections are listed once each, in order" {
   expect filled_sections("top\n## B\nx\n## Empty\n## A\ny\n## B\nz".lines()) == ["B", "A"]
 }
+
+test "a citation names the rest of its line, without the spaces around it" {
+  expect cited_name("Exhibit:slip.pdf") == "slip.pdf"
+  expect cited_name("Exhibit: \t\u{a0}The  Order: 1.txt\u{3000} ") == "The  Order: 1.txt"
+  line =
+    each("Exhibit:", "Exhibit: \t\u{a0}", " Exhibit: a", "exhibit: a", "Exhibit a", "Exhibits: a")
+  expect cited_name(line) is none
+}
+
+test "only a line that begins with the exact mark is kept from being a body" {
+  expect state_of_receipt("## Receipt\n{each("Exhibit: a", "Exhibit:", "Exhibit: ")}\n") == :empty
+  body = each(" Exhibit: a", "exhibit: a", "Exhibit A shows it.", "Exhibit: a\nIt's signed.")
+  expect state_of_receipt("## Receipt\n{body}\n") == :filled
+}
+
+test "citations count anywhere, and are listed once each, in order" {
+  text = "\u{feff}Exhibit: c\r\n## A\nExhibit: a\nExhibit:\nExhibit:c \nSincerely,\nExhibit: b"
+  expect citations(text.lines()) == ["c", "a", "b"]
+}
