@@ -16,8 +16,8 @@ const complete = "## A\né\n## B\né\n"  // This is 14 characters, and 16 bytes.
 
 test "the limit counts bytes, and a letter may reach it" {
   today = date("2027-01-02")
-  expect case_with(limit: 16).problems(complete, today) == []
-  expect case_with(limit: 15).problems(complete, today) == [:oversized(16, 15)]
+  expect case_with(limit: 16).problems(complete, Map(), today) == []
+  expect case_with(limit: 15).problems(complete, Map(), today) == [:oversized(16, 15)]
 }
 
 table Period  | opened: Str  | days: rulebook.Days | last_day: Str | next_day: Str {
@@ -31,17 +31,19 @@ table Period  | opened: Str  | days: rulebook.Days | last_day: Str | next_day: S
 test "the deadline is counted in calendar days, and its last day counts" {
   period = each(Period.all)
   case = case_with(period.opened, period.days)
-  expect case.problems(complete, date(period.last_day)) == []
-  expect case.problems(complete, date(period.next_day)) == [:late(date(period.last_day))]
+  expect case.problems(complete, Map(), date(period.last_day)) == []
+  expect case.problems(complete, Map(), date(period.next_day)) == [:late(date(period.last_day))]
 }
 
 test "a deadline or an opening date far in the future isn't late" {
-  expect case_with(days: Int.max_value()).problems(complete, date("9999-12-31")) == []
-  expect case_with("9999-12-31").problems(complete, date("2027-01-01")) == []
+  expect case_with(days: Int.max_value()).problems(complete, Map(), date("9999-12-31")) == []
+  expect case_with("9999-12-31").problems(complete, Map(), date("2027-01-01")) == []
 }
 
 test "every problem is listed at once" {
-  expect case_with(limit: 4).problems("## B\n", date("2027-03-01")).map(found => found.message())
+  expect case_with(limit: 4)
+      .problems("## B\n", Map(), date("2027-03-01"))
+      .map(found => found.message())
     == [
       `the section "## A" is missing`,
       `the section "## B" is empty`,
@@ -88,7 +90,7 @@ test "the sections' problems and their record match a simple model" (
   }
 
   text = lines.map(line => line.text).join(if uses_crlf { "\r\n" } else { "\n" })
-  expect case_with(limit: Int.max_value()).problems(text, date("2027-01-02")) == expected
+  expect case_with(limit: Int.max_value()).problems(text, Map(), date("2027-01-02")) == expected
 
   var supplied = List<Text>()
   for (title, has_body) in sections {
@@ -96,4 +98,29 @@ test "the sections' problems and their record match a simple model" (
   }
 
   expect letter.filled_sections(text.lines()) == supplied
+}
+
+test "each cited exhibit counts once toward the limit, and no other does" {
+  text = "{complete}Exhibit: a\nExhibit: a\n"  // This is 38 bytes.
+  today = date("2027-01-02")
+  expect case_with(limit: 43).problems(text, Map.of_pairs([("a", 5)]), today) == []
+  expect case_with(limit: 42).problems(text, Map.of_pairs([("a", 5), ("b", 9)]), today)
+    == [:uncited_exhibit("b"), :oversized_with_exhibits(43, 42)]
+  expect case_with(limit: 37).problems(text, Map.of_pairs([("a", 0)]), today)
+    == [:empty_exhibit("a"), :oversized(38, 37)]
+}
+
+test "exhibits whose sizes overflow an Int are too large" {
+  names = List.filled_by(256, number => "{number}")
+  text = complete + names.map(name => "Exhibit: {name}\n").join("")
+  sizes: Sizes = Map.of(names, name => (name, Size(1 << 56)))
+  expect case_with(limit: Int.max_value()).problems(text, sizes, date("2027-01-02"))
+    == [:oversized_with_exhibits((i128(1) << 64) + text.size, Int.max_value())]
+}
+
+test "uncited exhibits are listed in byte order, even if a name isn't UTF-8" {
+  names: [Text] = ["Z", "a10", "a9", system.decode_file_name([0x80]), "é", "\u{ff5e}", "👍"]
+  sizes: Sizes = Map.of(names.reversed(), name => (name, Size(0)))
+  expect case_with().problems(complete, sizes, date("2027-01-02"))
+    == names.map(name => Problem.uncited_exhibit(name))
 }

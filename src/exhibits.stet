@@ -40,9 +40,9 @@ pub fn measure(dispute: Dispute) -> Sizes {
     return sizes
   }
 
-  for entry in folder.list() {
-    if entry.stat.kind is :file and not entry.name.starts_with(".") {
-      sizes[entry.name] = folder.open(entry.name).size()
+  for name in folder.list_names() {
+    if not name.starts_with(".") and folder.stat(name) is some(stat) and stat.kind is :file {
+      sizes[name] = folder.open(name).size()
     }
   }
 

@@ -161,8 +161,17 @@ pub spec fn cites(lines: [Str], name: Str) -> Bool {
   any at in 0..lines.size { cited_name(lines[at]) == name }
 }
 
+// The names that the lines before `end` cite, each where it first appears.
+pub spec fn cited_before(lines: [Str], end: Int) -> [Text] {
+  if end <= 0 or end > lines.size { return [] }
+  earlier = cited_before(lines, end - 1)
+  name = cited_name(lines[end - 1]) else return earlier
+  if earlier.has(name) { earlier } else { earlier + [name] }
+}
+
 // Returns the names that are cited anywhere in the letter, in order of first citation.
 pub fn citations(lines: [Str]) -> List<Text> {
+  claim result == cited_before(lines, lines.size)
   claim every name: Text { result.has(name) == cites(lines, name) }
   claim every at in 0..result.size {
     every earlier in 0..at { result[earlier] != result[at] }
@@ -170,6 +179,7 @@ pub fn citations(lines: [Str]) -> List<Text> {
 
   var names = Set<Text>()
   for at, line in lines {
+    invariant names.keys() == cited_before(lines, at)
     invariant every name: Text {
       names.has(name) == any seen in 0..at { cited_name(lines[seen]) == name }
     }

@@ -164,8 +164,11 @@ fn list_problems(problems: [Problem]) {
 }
 
 fn show_contents(status: Str, case: Case, submission: submissions.Submission) {
-  say("{status} ({submission.letter.size} of {case.rules.max_bytes} bytes), with:")
+  say("{status} ({submission.size()} of {case.rules.max_bytes} bytes), with:")
   for title in submission.sections_supplied { say("  - {title}") }
+  for exhibit in submission.exhibits {
+    say("  - exhibit \"{exhibit.name}\" ({exhibit.contents.size} bytes)")
+  }
 }
 
 fn warn_of_no_copy(case: Case, cause: io.Error) {

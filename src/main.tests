@@ -831,3 +831,69 @@ test "a check works while another run has the dispute open, and doesn't disturb 
     expect process.wait_for_exit(2h) == 0 and queued_letter() == good
   })
 }
+
+const slip_file = "exhibits/D1/slip.pdf"
+const citing = "{good}Exhibit: slip.pdf\n"
+
+fn queued_exhibits() -> List<(Text, List<u8>)>? {
+  submission = json.decode<submissions.Submission>(try read_file(queue_file))
+  submission.exhibits.map(exhibit => (exhibit.name, exhibit.contents))
+}
+
+fn refusal(problems: [Str]) -> Text {
+  "The letter can't be queued:\n" + problems.map(problem => "  - {problem}\n").join("")
+}
+
+test "a letter is queued with the exhibits that it cites, and so is its copy" with scenarios {
+  at_desk(() => {
+    scan: List<u8> = [0xfb, 0xff, 0xbf, 0]
+    write_file(slip_file, scan)
+    write_file("exhibits/D1/a b", "Order")
+    write_file("exhibits/D2/slip.pdf", "Another customer's")
+    Clerk.will([Visit { saves: "{citing}Exhibit: a b\nExhibit: slip.pdf\n" }])
+    expect run_command("D1") == CommandResult {
+      stdout: "Queued queue/D1.json (103 of 200 bytes), with:\n  - Receipt\n  - Delivery\n"
+        + "  - exhibit \"slip.pdf\" (4 bytes)\n  - exhibit \"a b\" (5 bytes)\n",
+    }
+
+    expect read_file(queue_file) is some(record)
+      and record.ends_with(
+        `"exhibits":[{"name":"slip.pdf","base64":"+/+/AA=="},{"name":"a b","base64":"T3JkZXI="}]}`
+      )
+    expect read_file(answered_file) == read_file(queue_file)
+    expect scenarios.read_file_bytes(slip_file) == scan
+  })
+}
+
+test "exhibits are read afresh each time that the letter is checked" with scenarios {
+  at_desk(() => {
+    Clerk.will([Visit { saves: citing }])
+    process = start_command("D1")
+    for scan in ["x".repeat(138), "y".repeat(137)] {
+      wait(10s)
+      write_file(slip_file, scan)
+      process.type_text("y\n")
+    }
+
+    expect process.wait_for_exit(1m) == 0
+    expect process.stdout().starts_with(
+      refusal([`the exhibit "slip.pdf" is missing`])
+        + offer
+        + refusal(["the letter and its exhibits are 201 bytes, and the network's limit is 200"])
+    )
+    expect queued_exhibits() == [("slip.pdf", "y".repeat(137).into_bytes())]
+  })
+}
+
+test "an exhibit that can't be read ends the run, and the draft is kept" with scenarios {
+  written = each(citing, good, partial)
+  at_desk(() => {
+    write_file(slip_file, "Signed")
+    main_host().edit_disk(disk => { disk.denied = [slip_file] })
+    Clerk.will([Visit { saves: written }])
+    unreadable = CommandResult { exit_code: 3, stderr: "rebuttal: {slip_file}: access is denied\n" }
+
+    expect run_command("D1", input: "y\n") == unreadable and check() == unreadable
+    expect read_file(draft_file) == written and queued_letter() is none
+  })
+}

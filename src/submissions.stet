@@ -6,9 +6,11 @@ import system
 import time
 import zone
 import ./checks { Case, Problem }
+import ./exhibits { Exhibit }
 import ./letter
 
-// The letter and its record share a file, so a crash can't leave one without the other.
+// The letter, its exhibits and its record share a file, so a crash can't leave one without the
+// rest.
 pub data Submission {
   dispute: Text,
   network: Text,
@@ -16,9 +18,15 @@ pub data Submission {
   queued_on: time.Date,
   sections_supplied: List<Text>,
   letter: Text,
+  exhibits: List<Exhibit> = [],  // Files from before there were exhibits don't have this.
 }
 
 Submission is Json { is_saved = true }
+
+// The bytes that count toward the network's limit.
+pub fn Submission.size(self) -> Int {
+  @letter.size + @exhibits.sum(exhibit => exhibit.contents.size)
+}
 
 pub type Verdict = ready(Submission) | refused(List<Problem>)
 
@@ -91,30 +99,61 @@ spec fn records(submission: Submission, case: Case, text: Str, day: time.Date) -
     }
 }
 
-// Checks the letter, and returns what would be queued if it passes. The date is read here, since
-// editing can run past the deadline.
+// The submission has just the exhibits that its letter cites, none empty, and is within the limit.
+spec fn is_sendable(submission: Submission, case: Case) -> Bool {
+  (every name: Text {
+    submission.exhibits.any(exhibit => exhibit.name == name)
+      == letter.cites(submission.letter.lines(), name)
+  })
+    and (every exhibit in submission.exhibits { exhibit.contents.size > 0 })
+    and submission.letter.size + submission.exhibits.sum(exhibit => exhibit.contents.size)
+      <= case.rules.max_bytes
+}
+
+// Checks the letter and its exhibits, and returns what would be queued if it passes. The date is
+// read here, since editing can run past the deadline.
 pub fn review(case: Case, text: Str) -> Verdict {
   claim if succeeds {
-    last today returned day and (result is :ready(_)) == checks.may_queue(case, text, day)
+    last today returned day
+      and last exhibits.measure(case.dispute) returned sizes
+      and (result is :ready(_)) == checks.may_queue(case, text, sizes, day)
   }
 
   claim if succeeds and result is :ready(submission) {
     last today returned day and records(submission, case, text, day)
   }
 
+  claim if succeeds and result is :ready(submission) { is_sendable(submission, case) }
+  claim if succeeds and result is :ready(submission) {
+    last exhibits.load(case.dispute, names, _) returned loaded
+      and submission.exhibits == loaded
+      and names == letter.cited_before(text.lines(), text.lines().size)
+  }
+
+  // An exhibit that's too large to send is never read.
+  claim before exhibits.load(_, _, sizes) { checks.fits(case, text, sizes) }
+
   claim never uses files except [files.read]
 
-  queued_on = today()
-  problems = case.problems(text, queued_on)
+  sizes = exhibits.measure(case.dispute)
+  problems = case.problems(text, sizes, today())
   if not problems.is_empty() { return :refused(problems) }
+
+  lines = text.lines()
+  loaded = exhibits.load(case.dispute, letter.citations(lines), sizes)
+
+  // Reading from a slow drive can run past the deadline too.
+  queued_on = today()
+  if case.missed_deadline(queued_on) is some(deadline) { return :refused([:late(deadline)]) }
 
   :ready(Submission {
     dispute: case.dispute.id,
     network: case.dispute.network,
     reason_code: case.dispute.reason_code,
     queued_on,
-    sections_supplied: letter.filled_sections(text.lines()),
+    sections_supplied: letter.filled_sections(lines),
     letter: text,
+    exhibits: loaded,
   })
 }
 
@@ -122,8 +161,15 @@ pub fn review(case: Case, text: Str) -> Verdict {
 pub fn submit(case: Case, text: Str) -> Outcome {
   claim before write(_, submission) {
     last today returned day
-      and checks.may_queue(case, text, day)
+      and last exhibits.measure(case.dispute) returned sizes
+      and checks.may_queue(case, text, sizes, day)
       and records(submission, case, text, day)
+  }
+
+  claim before write(_, submission) {
+    is_sendable(submission, case)
+      and last exhibits.load(case.dispute, _, _) returned loaded
+      and submission.exhibits == loaded
   }
 
   claim before write(file, _) { file == path(case) }
@@ -139,7 +185,9 @@ pub fn submit(case: Case, text: Str) -> Outcome {
   claim (succeeds and result is :queued(_, _)) == (write returned _)
   claim if succeeds and result is :queued(submission, _) { write(_, submission) returned _ }
   claim if succeeds and result is :refused(_) {
-    last today returned day and not checks.may_queue(case, text, day)
+    last today returned day
+      and last exhibits.measure(case.dispute) returned sizes
+      and not checks.may_queue(case, text, sizes, day)
   }
 
   claim if succeeds and result is :already_answered { is_answered(case) returned true }

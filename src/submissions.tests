@@ -20,7 +20,8 @@ test "a letter that passes is queued with the sections that it supplies" {
   expect io.read_text("queue/CB%2F1.json")
     == `{"dispute":"CB/1","network":"red","reason_code":"13.1","queued_on":"`
       + "{today()}"
-      + `","sections_supplied":["Extra","A"],"letter":"## Extra\ny\n## Unused\n## A\nx\n"}`
+      + `","sections_supplied":["Extra","A"],"letter":"## Extra\ny\n## Unused\n## A\nx\n",`
+      + `"exhibits":[]}`
 }
 
 test "a sign-off stays in the letter and counts toward its size, but supplies no section" {
@@ -45,4 +46,10 @@ test "a queued letter isn't replaced" {
   io.remove(answered_path(case))
   expect submit(case, "## A\nsecond") fails io.Error { reason: :exists, .. }
   expect json.decode<Submission>(io.read(path(case))).letter == "## A\nfirst"
+}
+
+test "a file that was queued before there were exhibits still reads" {
+  earlier = `{"dispute":"D1","network":"red","reason_code":"13.1","queued_on":"2027-01-06",`
+    + `"sections_supplied":["A"],"letter":"## A\nx"}`
+  expect json.decode<Submission>(earlier).exhibits == []
 }

@@ -1,6 +1,7 @@
 // The letter that the clerk starts from.
 import time
 import ./checks { Case }
+import ./exhibits
 import ./letter
 import ./rulebook
 
@@ -124,6 +125,6 @@ proof fn has_no_line_break(text: [u8]) {
 
 // Closing the editor without writing never uses up the merchant's one answer, whatever the order's
 // details hold.
-pub proof fn untouched_template_is_refused(case: Case, today: time.Date) {
-  claim if build(case) returns text { not case.problems(text, today).is_empty() }
+pub proof fn untouched_template_is_refused(case: Case, sizes: exhibits.Sizes, today: time.Date) {
+  claim if build(case) returns text { not case.problems(text, sizes, today).is_empty() }
 }
