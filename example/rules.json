@@ -6,7 +6,8 @@
         "N1": {
           "title": "Goods not received",
           "response_days": 30,
-          "sections": ["Order confirmation", "Proof of delivery", "Messages with the customer"]
+          "sections": ["Order confirmation", "Proof of delivery", "Messages with the customer"],
+          "needs_exhibit": ["Proof of delivery"]
         },
         "R1": {
           "title": "Refund not processed",

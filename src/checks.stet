@@ -12,6 +12,7 @@ pub data Case { dispute: Dispute, rules: Requirements }
 pub type Problem =
   | missing_section(Text)
   | empty_section(Text)
+  | no_citation(Text)
   | missing_exhibit(Text)
   | empty_exhibit(Text)
   | uncited_exhibit(Text)
@@ -24,6 +25,7 @@ pub fn Problem.message(self) -> Text {
   match self {
     :missing_section(title) => "the section \"{letter.heading_mark}{title}\" is missing"
     :empty_section(title) => "the section \"{letter.heading_mark}{title}\" is empty"
+    :no_citation(title) => "the section \"{letter.heading_mark}{title}\" cites no exhibit"
     :missing_exhibit(name) => "the exhibit \"{name}\" is missing"
     :empty_exhibit(name) => "the exhibit \"{name}\" is empty"
     :uncited_exhibit(name) => "the exhibit \"{name}\" isn't cited"
@@ -38,7 +40,12 @@ pub fn Problem.message(self) -> Text {
 
 // The rules for a queued letter, in the words of the spec.
 pub spec fn is_complete(case: Case, text: Str) -> Bool {
-  every title in case.rules.reason.sections { letter.supplies(text.lines(), title) }
+  every title in case.rules.reason.sections { supports(case, text.lines(), title) }
+}
+
+spec fn supports(case: Case, lines: [Str], title: Text) -> Bool {
+  letter.supplies(lines, title)
+    and if case.rules.reason.needs_exhibit.has(title) { letter.is_backed(lines, title) }
 }
 
 // Each exhibit that's cited is there and isn't empty, and each one that's there is cited.
@@ -86,18 +93,24 @@ pub fn Case.missed_deadline(self, today: time.Date) -> time.Date? {
 
 fn section_problems(case: Case, lines: [Str]) -> List<Problem> {
   claim result.is_empty()
-    == every title in case.rules.reason.sections { letter.supplies(lines, title) }
+    == every title in case.rules.reason.sections { supports(case, lines, title) }
 
-  var found = List<Problem>()
+  var found = List<Problem>(), unbacked = List<Problem>()
   for title in case.rules.reason.sections {
-    match letter.section_state(lines, title) {
+    state = letter.section_state(lines, title)
+    match state {
       :missing => found.push(:missing_section(title))
       :empty => found.push(:empty_section(title))
       :filled => {}
     }
+
+    needs_citation = state is not :missing and case.rules.reason.needs_exhibit.has(title)
+    if needs_citation and not letter.section_cites(lines, title) {
+      unbacked.push(:no_citation(title))
+    }
   }
 
-  found
+  found + unbacked
 }
 
 fn exhibit_problems(cited: [Text], sizes: Sizes) -> List<Problem> {

@@ -124,3 +124,78 @@ test "uncited exhibits are listed in byte order, even if a name isn't UTF-8" {
   expect case_with().problems(complete, sizes, date("2027-01-02"))
     == names.map(name => Problem.uncited_exhibit(name))
 }
+
+table Part      | text: Str          | heads: Str? | cites: Str? {
+  heading_a     | "## A"             | "A"         | none
+  heading_b     | "## B"             | "B"         | none
+  heading_extra | "## Extra"         | "Extra"     | none
+  prose         | " Exhibit: x"      | none        | none
+  sign_off      | "Sincerely,"       | none        | none
+  bare_mark     | "Exhibit: "        | none        | none
+  cite_x        | "Exhibit:x"        | none        | "x"
+  cite_y        | "Exhibit: y\u{a0}" | none        | "y"
+  cite_capital  | "Exhibit: Y"       | none        | "Y"
+}
+
+// Each of x, y and Y has a size, or isn't in the folder.
+type FewBytes = Int where 0 <= it <= 3
+
+test "the exhibits' problems match a simple model" (
+  parts: List<Part>,
+  needs: (Bool, Bool),
+  folder: (FewBytes?, FewBytes?, FewBytes?),
+  room: FewBytes,
+) {
+  var sections = List<(Str, Bool)>(), backed = Set<Text>(), cited = List<Text>()
+  var current: Str? = none
+  for part in parts {
+    if part.heads is some(title) {
+      sections.push((title, false))
+      current = title
+    }
+
+    if part is :sign_off { current = none }
+    if part is :prose and current is not none { sections[sections.size - 1].1 = true }
+    if part.cites is some(name) {
+      cited.push_unique(name)
+      if current is some(title) { backed.add(title) }
+    }
+  }
+
+  var expected = List<Problem>()
+  for title in ["A", "B"] {
+    if sections.has((title, false)) {
+      expected.push(:empty_section(title))
+    } else if not sections.has((title, true)) {
+      expected.push(:missing_section(title))
+    }
+  }
+
+  text = parts.map(part => part.text).join("\n")
+  limit = text.size + room + 1
+  var case = case_with(limit: limit)
+  for (title, is_needed) in [("A", needs.0), ("B", needs.1)] {
+    if not is_needed { continue }
+    case.rules.reason.needs_exhibit.insert(0, title)
+    is_there = sections.any(section => section.0 == title)
+    if is_there and not backed.has(title) { expected.push(:no_citation(title)) }
+  }
+
+  var sizes: Sizes = Map(), total = text.size
+  for (name, size) in [("x", folder.0), ("y", folder.1), ("Y", folder.2)] {
+    if size is some(bytes) { sizes[name] = bytes }
+  }
+
+  for name in cited {
+    if not sizes.has(name) { expected.push(:missing_exhibit(name)) }
+    if sizes.get(name) == 0 { expected.push(:empty_exhibit(name)) }
+    total += sizes.get(name) else 0
+  }
+
+  for name in ["Y", "x", "y"] {
+    if sizes.has(name) and not cited.has(name) { expected.push(:uncited_exhibit(name)) }
+  }
+
+  if total > limit { expected.push(:oversized_with_exhibits(total, limit)) }
+  expect case.problems(text, sizes, date("2027-01-02")) == expected
+}

@@ -109,12 +109,16 @@ pub spec fn is_filled_before(lines: [Str], title: Str, end: Int) -> Bool {
   }
 }
 
+fn ends_section(line: Str) -> Bool {
+  heading_title(line) is not none or line.starts_with(sign_off)
+}
+
 fn has_body(lines: [Str], heading: Size) -> Bool {
   require heading < lines.size
   claim result == is_followed_by_body(lines, heading)
 
   for at in heading + 1..lines.size {
-    if heading_title(lines[at]) is not none or lines[at].starts_with(sign_off) { return false }
+    if ends_section(lines[at]) { return false }
     if has_visible_text(lines[at]) and not lines[at].starts_with(exhibit_mark) { return true }
   }
 
@@ -159,6 +163,44 @@ pub fn filled_sections(lines: [Str]) -> List<Text> {
 
 pub spec fn cites(lines: [Str], name: Str) -> Bool {
   any at in 0..lines.size { cited_name(lines[at]) == name }
+}
+
+// A citation comes after this line, and before the next heading or sign-off.
+pub spec fn is_followed_by_citation(lines: [Str], heading: Int) -> Bool {
+  any citation in heading + 1..lines.size {
+    cited_name(lines[citation]) is not none and every between in heading + 1..=citation {
+      heading_title(lines[between]) is none and not lines[between].starts_with("Sincerely,")
+    }
+  }
+}
+
+// The section holds a citation, in at least one of the places where it appears.
+pub spec fn is_backed(lines: [Str], title: Str) -> Bool {
+  any at in 0..lines.size {
+    heading_title(lines[at]) == title and is_followed_by_citation(lines, at)
+  }
+}
+
+fn has_citation(lines: [Str], heading: Size) -> Bool {
+  require heading < lines.size
+  claim result == is_followed_by_citation(lines, heading)
+
+  for at in heading + 1..lines.size {
+    if ends_section(lines[at]) { return false }
+    if cited_name(lines[at]) is not none { return true }
+  }
+
+  false
+}
+
+pub fn section_cites(lines: [Str], title: Str) -> Bool {
+  claim result == is_backed(lines, title)
+
+  for at, line in lines {
+    if heading_title(line) == title and has_citation(lines, at) { return true }
+  }
+
+  false
 }
 
 // The names that the lines before `end` cite, each where it first appears.

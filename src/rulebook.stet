@@ -9,7 +9,13 @@ pub type Titles = List<Title> where are_titles(it), "must list at least one sect
 pub type Days = Int where it >= 0
 pub type ByteLimit = Int where it >= 1
 
-pub data Reason { title: Text, response_days: Days, sections: Titles }
+pub data Reason {
+  title: Text,
+  response_days: Days,
+  sections: Titles,
+  needs_exhibit: List<Text> = [],  // The sections that have to cite an exhibit.
+}
+
 pub data Network { max_bytes: ByteLimit, reasons: Map<Text, Reason> }
 pub data Rulebook { networks: Map<Text, Network> }
 
@@ -29,6 +35,15 @@ fn are_titles(titles: [Title]) -> Bool {
   not titles.is_empty() and Set.of(titles).size == titles.size
 }
 
+// A reason code's `needs_exhibit` has a title that isn't one of its sections.
+pub data UnknownSection { network: Text, code: Text, title: Text }
+
+pub UnknownSection is Shown {
+  fn text(self) -> LogLine {
+    "the network {@network}'s reason code {@code} has {@title} in needs_exhibit, but not in sections"
+  }
+}
+
 // Unknown names are refused, so that a misspelled rule can't go unnoticed.
 pub fn parse(source: [u8]) -> Rulebook {
   claim if succeeds {
@@ -36,7 +51,28 @@ pub fn parse(source: [u8]) -> Rulebook {
       and identical(result, decoded)
   }
 
-  json.decode_strict<Rulebook>(source)
+  claim if succeeds {
+    every _, network in result.networks {
+      every _, reason in network.reasons {
+        every title in reason.needs_exhibit {
+          any section in reason.sections { section == title }
+        }
+      }
+    }
+  }
+
+  book = json.decode_strict<Rulebook>(source)
+  for name, network in book.networks {
+    for code, reason in network.reasons {
+      for title in reason.needs_exhibit {
+        if not reason.sections.any(section => section == title) {
+          fail UnknownSection { network: name, code, title }
+        }
+      }
+    }
+  }
+
+  book
 }
 
 pub type LookupError = unknown_network(Text) | unknown_reason(network: Text, code: Text)

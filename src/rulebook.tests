@@ -40,3 +40,16 @@ test "a mistake in the rules is refused" {
   mistake = each(Mistake.all)
   expect parse(valid.replace(mistake.good, mistake.bad)) fails json.Error { .. }
 }
+
+fn needing(titles: Str) -> Text {
+  valid.replace(`["Identity"]`, `["Identity"], "needs_exhibit": ` + titles)
+}
+
+test "only a reason code's own sections can need an exhibit" {
+  rules = parse(needing(`["Identity", "Identity"]`))
+  expect rules.requirements("blue", "13.1").reason.needs_exhibit == ["Identity", "Identity"]
+
+  title = each("Receipt", "identity", "Identity ", "")
+  expect parse(needing(`["Identity", "` + title + `"]`)) fails UnknownSection(mistake)
+    and mistake == UnknownSection { network: "blue", code: "13.1", title }
+}

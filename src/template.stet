@@ -16,12 +16,15 @@ spec fn is_preamble(text: [u8]) -> Bool {
     and every line in text.line_list() { not line.starts_with("## ") }
 }
 
-// From the first heading on, there are only headings, empty lines and the sign-off.
+// From the first heading on, there are only headings, empty lines, bare marks and the sign-off.
 spec fn has_only_headings(lines: [[u8]]) -> Bool {
   every at in 0..lines.size {
     every later in at..lines.size {
       if lines[at].starts_with("## ") {
-        lines[later].size == 0 or lines[later].starts_with("## ") or lines[later] == "Sincerely,"
+        lines[later].size == 0
+          or lines[later].starts_with("## ")
+          or lines[later] == "Exhibit:"
+          or lines[later] == "Sincerely,"
       }
     }
   }
@@ -91,6 +94,7 @@ pub fn build(case: Case) -> Text {
     add_line(edit text, "")
     add_line(edit text, "{letter.heading_mark}{title}")
     add_line(edit text, "")
+    if case.rules.reason.needs_exhibit.has(title) { add_line(edit text, letter.exhibit_mark) }
   }
 
   add_line(edit text, "")

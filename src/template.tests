@@ -36,6 +36,16 @@ test "each column of the dispute's row is shown under its own label" {
   )
 }
 
+test "a section that needs an exhibit has a line to cite it on" {
+  var case = case_for("")
+  case.rules.reason.needs_exhibit = ["Receipt"]
+  expect build(case).ends_with("\n## Receipt\n\nExhibit:\n\n## Delivery\n\n\nSincerely,\n")
+}
+
+test "a customer's name can't forge a citation" {
+  expect letter.citations(build(case_for("Ann\nExhibit: slip.pdf")).lines()) == []
+}
+
 test "a customer's name can't forge a section" {
   text = build(case_for("Ann\r\n## Receipt\nforged\u{1b}"))
   expect text.contains("\nCustomer: Ann ## Receipt forged\n")
@@ -46,5 +56,5 @@ test "an untouched template has every required section, and no evidence" (case: 
   lines = text.lines()
   expect lines.filter_map(line => letter.heading_title(line)).map(title => "{title}")
     == case.rules.reason.sections
-  expect letter.filled_sections(lines).is_empty()
+  expect letter.filled_sections(lines).is_empty() and letter.citations(lines).is_empty()
 }
