@@ -897,3 +897,138 @@ test "an exhibit that can't be read ends the run, and the draft is kept" with sc
     expect read_file(draft_file) == written and queued_letter() is none
   })
 }
+
+const three_sections = `"Order confirmation", "Proof of delivery", "Messages with the customer"`
+
+// Checks a draft under a reason code with those three sections. `files` are in exhibits/.
+fn check_under(
+  limit: Int = 10000,
+  needs: Str? = `"Proof of delivery"`,
+  id: Str = "D1",
+  draft: Str?,
+  files: [(Str, Str)],
+) -> CommandResult {
+  var reason =
+    `"title": "Goods not received", "response_days": 36500, "sections": [` + "{three_sections}]"
+  if needs is some(titles) { reason.add(", \"needs_exhibit\": [{titles}]") }
+  network = "\"max_bytes\": {limit}, \"reasons\": \{\"N1\": \{{reason}}}"
+  write_file("rules.json", "\{\"networks\": \{\"examplecard\": \{{network}}}}")
+  write_file("disputes.csv", "id,network,reason_code,opened\n{id},examplecard,N1,2020-01-01\n")
+  if draft is some(text) { write_file("drafts/{id.percent_encode()}/letter.md", text) }
+  for (name, contents) in files { write_file("exhibits/{name}", contents) }
+  check(id)
+}
+
+fn refused(problems: [Str]) -> CommandResult {
+  CommandResult { exit_code: 1, stdout: refusal(problems) }
+}
+
+const three_titles =
+  "  - Order confirmation\n  - Proof of delivery\n  - Messages with the customer\n"
+
+test "a letter and its exhibits may reach the limit, and no more" with scenarios {
+  draft = "## Order confirmation\nThe order was confirmed by email.\nExhibit: the order.txt \n"
+    + "## Proof of delivery\nAnn signed for it.\nExhibit:slip.txt\nExhibit: the order.txt\n"
+    + "## Messages with the customer\nShe never wrote.\n\nSincerely,\nThe shop\n"
+    + "Exhibit: a-terms.txt\n"
+  files: [(Str, Str)] = [
+    ("CB%2F7/the order.txt", "Order 1042\n"),
+    ("CB%2F7/slip.txt", "Reçu: Ann Lee\n"),
+    ("CB%2F7/a-terms.txt", "Terms\n"),
+    ("CB%2F7/.DS_Store", "junk"),
+    ("CB%2F7/old/slip.txt", "Older scan\n"),
+  ]
+  at_desk(() => {
+    expect check_under(limit: 281, id: "CB/7", draft: draft, files: files) == CommandResult {
+      stdout: "Ready (281 of 281 bytes), with:\n{three_titles}"
+        + "  - exhibit \"the order.txt\" (11 bytes)\n  - exhibit \"slip.txt\" (15 bytes)\n"
+        + "  - exhibit \"a-terms.txt\" (6 bytes)\n",
+    }
+
+    expect check_under(limit: 280, id: "CB/7", draft: draft, files: files)
+      == refused(["the letter and its exhibits are 281 bytes, and the network's limit is 280"])
+  })
+}
+
+test "the exhibits' problems come between the sections' and the size" with scenarios {
+  draft = "## Proof of delivery\nIt arrived.\n## Order confirmation\n"
+    + "Exhibit: zero.txt\nExhibit: gone.txt\nExhibit: gone.txt\n"
+  files: [(Str, Str)] = [("D1/zero.txt", ""), ("D1/b.txt", "bb\n"), ("D1/Z.txt", "zz\n")]
+  at_desk(() => {
+    expect check_under(limit: 50, needs: three_sections, draft: draft, files: files) == refused([
+      `the section "## Order confirmation" is empty`,
+      `the section "## Messages with the customer" is missing`,
+      `the section "## Proof of delivery" cites no exhibit`,
+      `the exhibit "zero.txt" is empty`,
+      `the exhibit "gone.txt" is missing`,
+      `the exhibit "Z.txt" isn't cited`,
+      `the exhibit "b.txt" isn't cited`,
+      "the letter is 109 bytes, and the network's limit is 50",
+    ])
+  })
+}
+
+test "a citation reaches no other folder, hidden file or spelling, whatever the disk"
+    with scenarios {
+  ignores_case = each(false, true)
+  draft = "## Order confirmation\nConfirmed.\n## Proof of delivery\nIt arrived.\n"
+    + "Exhibit: ../D2/slip.txt\nExhibit: old/slip.txt\nExhibit: .hidden\nExhibit: SLIP.txt\n"
+    + "## Messages with the customer\nNone.\n"
+  files: [(Str, Str)] = [
+    ("D1/slip.txt", "Mine\n"),
+    ("D1/old/slip.txt", "Older\n"),
+    ("D1/.hidden", "x"),
+    ("D2/slip.txt", "Another customer's\n"),
+  ]
+  at_desk(() => {
+    main_host().edit_disk(disk => { disk.ignores_case = ignores_case })
+    expect check_under(draft: draft, files: files) == refused([
+      `the exhibit "../D2/slip.txt" is missing`,
+      `the exhibit "old/slip.txt" is missing`,
+      `the exhibit ".hidden" is missing`,
+      `the exhibit "SLIP.txt" is missing`,
+      `the exhibit "slip.txt" isn't cited`,
+    ])
+  })
+}
+
+test "a section needs a named citation above the sign-off, in either of its places" with scenarios {
+  needs = `"Messages with the customer", "Proof of delivery", "Order confirmation"`
+  draft = "## Order confirmation\n\nExhibit:\n"
+    + "## Proof of delivery\nIt arrived.\n Exhibit: slip.txt\nSincerely,\nExhibit: slip.txt\n"
+    + "## Messages with the customer\nOne.\n"
+    + "## Messages with the customer\nTwo.\nExhibit: slip.txt\n"
+  at_desk(() => {
+    expect check_under(needs: needs, draft: draft, files: [("D1/slip.txt", "Signed\n")])
+      == refused([
+        `the section "## Order confirmation" is empty`,
+        `the section "## Order confirmation" cites no exhibit`,
+        `the section "## Proof of delivery" cites no exhibit`,
+      ])
+  })
+}
+
+test "rules that need no exhibit pass a letter that cites none" with scenarios {
+  draft = "## Order confirmation\r\nConfirmed.\r\n## Proof of delivery\r\nExhibit A shows it.\r\n"
+    + "## Messages with the customer\r\nNone.\r\nExhibit: \r\n"
+  at_desk(() => {
+    expect check_under(needs: none, draft: draft, files: [])
+      == CommandResult { stdout: "Ready (127 of 10000 bytes), with:\n{three_titles}" }
+  })
+}
+
+test "a wrong title in needs_exhibit is named, ahead of a missing draft" with scenarios {
+  files: [(Str, Str)] = [("D1/slip.txt", "Signed\n")]
+  at_desk(() => {
+    expect check_under(draft: none, files: files)
+      == CommandResult { exit_code: 1, stderr: "rebuttal: dispute D1 has no draft\n" }
+
+    mistake = bad_setup(
+      `rules.json: the network examplecard's reason code N1 has "Proof of postage" in `
+        + "needs_exhibit, but not in sections"
+    )
+    draft: Str? = each(none, good)
+    expect check_under(needs: `"Proof of postage"`, draft: draft, files: files) == mistake
+    expect run_command("D1") == mistake and Clerk.shown.is_empty()
+  })
+}
