@@ -1032,3 +1032,46 @@ test "a wrong title in needs_exhibit is named, ahead of a missing draft" with sc
     expect run_command("D1") == mistake and Clerk.shown.is_empty()
   })
 }
+
+test "whenever an exhibit is rewritten, only a version that passes is queued" with scenarios {
+  operation = each(1..=last_operation)
+  rewritten = each("", "SIGNED", "x".repeat(138))
+  at_desk(() => {
+    write_file(slip_file, "Signed")
+    process = start_editing(citing)
+    process.type_text("n\n")
+    (exit_code, reached) = sim.pause_at_file_operation(
+      operation,
+      1m,
+      () => process.wait_for_exit(2h),
+      _ => write_file(slip_file, rewritten),
+    )
+
+    if operation == last_operation { expect reached is none }  // So no operation was left out.
+    expect read_file(draft_file) == citing
+    if queued_exhibits() is some(queued) {
+      expect exit_code == 0 and queued.size == 1
+      expect queued[0].1 == "Signed".bytes
+        or (rewritten == "SIGNED" and queued[0].1 == "SIGNED".bytes)
+    } else {
+      expect rewritten != "SIGNED"
+      expect exit_code == if process.stdout().starts_with("The letter can't") { 1 } else { 3 }
+    }
+  })
+}
+
+test "whatever fails, a letter is never queued without its exhibit" with scenarios {
+  written = each(citing, good)
+  at_desk(() => {
+    write_file(slip_file, "Signed")
+    Clerk.will([Visit { saves: partial }, Visit { saves: written }])
+    _ = run_command("D1")
+    attempt = simulate(() => run_command("D1"))
+    if attempt.exit_code == 0 { expect queued_letter() == citing }
+    if queued_exhibits() is some(queued) {
+      expect written == citing and queued == [("slip.pdf", copy "Signed".bytes)]
+    }
+
+    expect read_file(slip_file) == "Signed"
+  })
+}

@@ -53,3 +53,14 @@ test "a file that was queued before there were exhibits still reads" {
     + `"sections_supplied":["A"],"letter":"## A\nx"}`
   expect json.decode<Submission>(earlier).exhibits == []
 }
+
+test "the deadline can pass while the exhibits are read" {
+  case = case_opened(30)
+  last_day = today()
+  Fs.write_file("exhibits/CB%2F1/slip", "Signed")
+  now = Clock.now()
+  Clock.now.answer_next(now)
+  Clock.now.answer_next(now + 24h)
+  expect submit(case, "## A\nx\nExhibit: slip") == :refused([:late(last_day)])
+  expect not is_queued(case)
+}
