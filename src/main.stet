@@ -68,13 +68,17 @@ claim before drafts.lock(dispute) { opens_by_tomorrow(dispute) }
 claim before drafts.revise(dispute, _) { opens_by_tomorrow(dispute) }
 claim before submissions.submit(case, _) { opens_by_tomorrow(case.dispute) }
 
+spec fn asks_for_check() -> Bool {
+  any cli.read<Options>(_, _, _, _, _) returned options { options.check }
+}
+
 // The editor is only opened on a dispute that this run has locked, and then found to have no
 // letter in queue/ or answered/. A check takes no lock, and opens no editor.
 claim before submissions.is_queued(case) {
-  drafts.lock(case.dispute) returned _ or check_draft called
+  drafts.lock(case.dispute) returned _ or asks_for_check()
 }
 
-claim before drafts.revise(_, _) { not check_draft called }
+claim before drafts.revise(dispute, _) { drafts.lock(dispute) returned _ and not asks_for_check() }
 
 // In the other order, a letter could be copied and sent between the two looks.
 claim before submissions.is_answered(case) { submissions.is_queued(case) returned false }

@@ -44,6 +44,19 @@ pub UnknownSection is Shown {
   }
 }
 
+spec fn needs_only_its_sections(reason: Reason) -> Bool {
+  every title in reason.needs_exhibit {
+    any section in reason.sections { section == title }
+  }
+}
+
+fn unknown_title(reason: Reason) -> Text? {
+  claim (result is none) == needs_only_its_sections(reason)
+
+  // `sections.has` would panic on text that isn't a Title.
+  reason.needs_exhibit.first_where(title => not reason.sections.any(section => section == title))
+}
+
 // Unknown names are refused, so that a misspelled rule can't go unnoticed.
 pub fn parse(source: [u8]) -> Rulebook {
   claim if succeeds {
@@ -53,22 +66,14 @@ pub fn parse(source: [u8]) -> Rulebook {
 
   claim if succeeds {
     every _, network in result.networks {
-      every _, reason in network.reasons {
-        every title in reason.needs_exhibit {
-          any section in reason.sections { section == title }
-        }
-      }
+      every _, reason in network.reasons { needs_only_its_sections(reason) }
     }
   }
 
   book = json.decode_strict<Rulebook>(source)
   for name, network in book.networks {
     for code, reason in network.reasons {
-      for title in reason.needs_exhibit {
-        if not reason.sections.any(section => section == title) {
-          fail UnknownSection { network: name, code, title }
-        }
-      }
+      if unknown_title(reason) is some(title) { fail UnknownSection { network: name, code, title } }
     }
   }
 
