@@ -1,12 +1,15 @@
 # Notes
 
 ## Open questions
-None.
+- What should a yes to `Queue it?` do if the draft or an exhibit was changed while the question waited?
+  The listed version may be one that you meant to correct, and the new one hasn't had your last look.
+  For now neither is queued: the run ends with exit 1, and running it again lists the new version.
 
 ## Rules that must always hold
 1. A queued letter has every section that its reason code requires, and none of those is empty.
 2. A queued letter and its exhibits together never exceed the network's limit in bytes.
-3. Nothing is queued after the response deadline, even if it passed while the editor was open.
+3. Nothing is queued after the response deadline, even if it passed while the editor was open or a
+   question waited.
 4. What I wrote is never thrown away, whether or not the letter passes.
 5. A letter that passes is queued just as I wrote it, with a true record of its sections.
 6. A letter in the queue is never replaced or doubled, even if two clerks answer the same dispute.
@@ -17,6 +20,9 @@ None.
 10. A queued letter carries exactly the exhibits that it cites, all from its own dispute's folder, with
     the very bytes that were checked.
 11. The program never changes an exhibit, and checking creates or changes no file.
+12. `--queue` queues nothing without my yes to `Queue it?`, and then only the letter and the exhibits
+    that it listed.
+13. `--queue` never opens an editor or changes my draft.
 
 ## Other rules
 - Today's date is the clerk's machine's, in its own zone or the one in `TZ`. The opening date is day 0,
@@ -53,8 +59,8 @@ None.
 - The editor isn't opened for a dispute that's already late or open in another run.
 - The draft stays after the letter is queued.
 - answered/ is looked at again just before the letter is queued, so an answer from another machine
-  during the edit ends the run with exit 1. If it's only in queue/ by then, or if either folder can't
-  be looked in, the exit code is 3.
+  during the edit, or while `Queue it?` waits, ends the run with exit 1. If it's only in queue/ by
+  then, or if either folder can't be looked in, the exit code is 3.
 - The dispute and its rules are read once, when the run starts. An existing draft isn't updated if
   they have changed, but it's checked against the new ones.
 - disputes.csv has to be well-formed UTF-8 CSV throughout, so a broken row stops every dispute.
@@ -67,5 +73,7 @@ None.
   the run ends with nothing queued. A draft that isn't UTF-8 is left alone, and stops the run.
 - Any file in the draft's folder with `.md` in its name is pointed out as left by an interrupted run,
   apart from those named after letter.md and backups that end in `~` or `.bak`.
-- At a question, Enter means yes, and the end of input means no.
+- At a question, the end of input means no. Enter means no at `Queue it?`, and yes at the others.
+- `--queue` keeps the dispute open while its question waits, so other runs are refused, apart from
+  `--check`. The queued date is that of the yes.
 - In file names, an id is percent-encoded, so CB/1 is queued as queue/CB%2F1.json.
