@@ -261,6 +261,12 @@ fn edit_until_queued(case: Case, first_draft: Str) {
         return show_contents("Queued {submissions.path(case)}", case, submission)
       }
       :refused(problems) => list_problems(problems)
+      :exhibits_changed => {
+        fail not_queued(
+          case,
+          "nothing was queued, since an exhibit was changed after it was listed",
+        )
+      }
       :already_answered => {
         stop_if_queued(case)
         fail already_answered(case)

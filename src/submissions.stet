@@ -33,6 +33,7 @@ pub type Verdict = ready(Submission) | refused(List<Problem>)
 pub type Outcome =
   | queued(Submission, copy_error: io.Error?)  // It stays queued if its copy can't be saved.
   | refused(List<Problem>)
+  | exhibits_changed
   | already_answered
 
 pub fn path(case: Case) -> Path {
@@ -157,8 +158,9 @@ pub fn review(case: Case, text: Str) -> Verdict {
   })
 }
 
-// Queues the letter if it passes.
-pub fn submit(case: Case, text: Str) -> Outcome {
+// Queues the letter if it passes. If the clerk has approved its exhibits, it's only queued with
+// those very bytes.
+pub fn submit(case: Case, text: Str, approved: [Exhibit]? = none) -> Outcome {
   claim before write(_, submission) {
     last today returned day
       and last exhibits.measure(case.dispute) returned sizes
@@ -170,6 +172,10 @@ pub fn submit(case: Case, text: Str) -> Outcome {
     is_sendable(submission, case)
       and last exhibits.load(case.dispute, _, _) returned loaded
       and submission.exhibits == loaded
+  }
+
+  claim before write(_, submission) {
+    if approved is some(listed) { submission.exhibits == listed }
   }
 
   claim before write(file, _) { file == path(case) }
@@ -188,6 +194,10 @@ pub fn submit(case: Case, text: Str) -> Outcome {
     last today returned day
       and last exhibits.measure(case.dispute) returned sizes
       and not checks.may_queue(case, text, sizes, day)
+  }
+
+  claim if succeeds and result is :exhibits_changed {
+    approved is some(listed) and last exhibits.load returned loaded and loaded != listed
   }
 
   claim if succeeds and result is :already_answered { is_answered(case) returned true }
@@ -211,7 +221,9 @@ pub fn submit(case: Case, text: Str) -> Outcome {
     :refused(problems) => return :refused(problems)
   }
 
-  // On a network drive, another machine's letter may have been queued and sent during the edit.
+  if approved is some(listed) and submission.exhibits != listed { return :exhibits_changed }
+
+  // On a network drive, another machine's letter may have been queued and sent since the run began.
   if is_answered(case) { return :already_answered }
 
   contents = write(path(case), submission)

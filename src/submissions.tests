@@ -64,3 +64,16 @@ test "the deadline can pass while the exhibits are read" {
   expect submit(case, "## A\nx\nExhibit: slip") == :refused([:late(last_day)])
   expect not is_queued(case)
 }
+
+test "approved exhibits are only queued while they have the same bytes" {
+  case = case_opened(0)
+  text = "## A\nx\nExhibit: slip"
+  Fs.write_file("exhibits/CB%2F1/slip", "Signed")
+  :ready(listed) = review(case, text) else panic("the letter passes")
+
+  Fs.write_file("exhibits/CB%2F1/slip", each("SIGNED", "Signed twice"))
+  expect submit(case, text, listed.exhibits) == :exhibits_changed and not is_queued(case)
+
+  Fs.write_file("exhibits/CB%2F1/slip", "Signed")
+  expect submit(case, text, listed.exhibits) == :queued(listed, none)
+}
