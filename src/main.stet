@@ -12,6 +12,7 @@ import zone
 import ./checks { Case, Problem }
 import ./disputes
 import ./drafts
+import ./exhibits { Exhibit }
 import ./rulebook
 import ./submissions
 import ./template
@@ -205,6 +206,10 @@ fn not_queued(case: Case, why: Str) -> Stop {
   :not_queued(if io.exists(draft) { "{why}; the draft is kept in {draft}" } else { why })
 }
 
+fn changed_since_listed(case: Case, what: Str) -> Stop {
+  not_queued(case, "nothing was queued, since {what} was changed while the question waited")
+}
+
 fn stop_if_queued(case: Case) {
   if submissions.is_queued(case) {
     fail Stop.not_queued("dispute {case.dispute.id} is already queued, in {submissions.path(case)}")
@@ -244,6 +249,26 @@ fn edit_letter(case: Case, text: Str) -> Text {
   }
 }
 
+// Returns whether the letter was queued. If it wasn't, its problems have been listed.
+fn hand_in(case: Case, text: Str, approved: [Exhibit]? = none) -> Bool {
+  match submissions.submit(case, text, approved) {
+    :queued(submission, copy_error) => {
+      if copy_error is some(cause) { warn_of_no_copy(case, cause) }
+      show_contents("Queued {submissions.path(case)}", case, submission)
+      true
+    }
+    :refused(problems) => {
+      list_problems(problems)
+      false
+    }
+    :exhibits_changed => fail changed_since_listed(case, "an exhibit")
+    :already_answered => {
+      stop_if_queued(case)
+      fail already_answered(case)
+    }
+  }
+}
+
 fn edit_until_queued(case: Case, first_draft: Str) {
   claim succeeds == (submissions.write returned _)
   claim every drafts.save(_, _, unsaved) failed _ {
@@ -255,24 +280,7 @@ fn edit_until_queued(case: Case, first_draft: Str) {
     invariant not (submissions.write returned _) and drafts.save never failed
 
     text = edit_letter(case, text)
-    match submissions.submit(case, text) {
-      :queued(submission, copy_error) => {
-        if copy_error is some(cause) { warn_of_no_copy(case, cause) }
-        return show_contents("Queued {submissions.path(case)}", case, submission)
-      }
-      :refused(problems) => list_problems(problems)
-      :exhibits_changed => {
-        fail not_queued(
-          case,
-          "nothing was queued, since an exhibit was changed after it was listed",
-        )
-      }
-      :already_answered => {
-        stop_if_queued(case)
-        fail already_answered(case)
-      }
-    }
-
+    if hand_in(case, text) { return }
     if not confirm("Reopen the draft?") { fail not_queued(case, "nothing was queued") }
     text = drafts.load(case.dispute) else text
   }
@@ -311,24 +319,26 @@ fn answer(case: Case) {
   edit_until_queued(case, drafts.load(case.dispute) else template.build(case))
 }
 
-// Returns whether the kept draft could be queued. It takes no lock, since a draft is saved whole.
-fn check_draft(case: Case) -> Bool {
+// Lists what the kept draft would be queued as, and returns that, or lists its problems.
+fn check_draft(case: Case) -> submissions.Submission? {
   claim before submissions.review(reviewed, text) {
     reviewed == case and last drafts.load(case.dispute) returned draft and draft == text
   }
 
-  claim (succeeds and result) == (submissions.review returned :ready(_))
+  claim (succeeds and result is not none) == (submissions.review returned :ready(_))
 
-  stop_if_closed(case)
   id = case.dispute.id
   text = drafts.load(case.dispute) else fail Stop.not_queued("dispute {id} has no draft")
-  verdict = submissions.review(case, text)
-  match verdict {
-    :ready(submission) => show_contents("Ready", case, submission)
-    :refused(problems) => list_problems(problems)
+  match submissions.review(case, text) {
+    :ready(submission) => {
+      show_contents("Ready", case, submission)
+      submission
+    }
+    :refused(problems) => {
+      list_problems(problems)
+      none
+    }
   }
-
-  verdict is :ready(_)
 }
 
 fn report(exit_code: u8, message: Str) -> u8 {
@@ -355,7 +365,9 @@ fn run(options: Options) -> u8 {
   {
     case = load_case(options.dispute)
     if options.check {
-      return if check_draft(case) { 0 } else { 1 }
+      // A check takes no lock, since a draft is saved whole.
+      stop_if_closed(case)
+      return if check_draft(case) is none { 1 } else { 0 }
     }
 
     answer(case)
