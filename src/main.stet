@@ -1,4 +1,4 @@
-// rebuttal [--check] DISPUTE
+// rebuttal [--check | --queue] DISPUTE
 //
 // Opens a dispute's rebuttal letter in the clerk's editor, and queues it if it passes the checks.
 import cli
@@ -107,8 +107,9 @@ claim never uses files except [files.read, drafts.lock, drafts.revise, submissio
 // the folder that has disputes.csv and rules.json.
 data Options {
   check: Bool,    // only check the kept draft and its exhibits, and change nothing
+  queue: Bool,    // check the kept draft, list it and ask whether to queue it, with no editor
   dispute: Text,  // the dispute's id in disputes.csv
-}
+} where not (check and queue), "--check and --queue can't be used together"
 
 Options is cli.Cli { dispute as "DISPUTE" }
 
@@ -183,17 +184,19 @@ fn warn_of_no_copy(case: Case, cause: io.Error) {
   Log.line("rebuttal: warning: {system.unquoted_line(warning)}")
 }
 
-// Enter alone means yes. The end of input means no, or an unattended run would never stop.
-fn confirm(question: Str) -> Bool {
+// The end of input means no, or an unattended run would never stop.
+fn confirm(question: Str, enter_means_yes: Bool = true) -> Bool {
+  choices = if enter_means_yes { "[Y/n]" } else { "[y/N]" }
   loop {
-    io.write_stdout("{question} [Y/n] ")
+    io.write_stdout("{question} {choices} ")
     reply = io.read_stdin_line(system.no_limit) else {
       say("")
       return false
     }
 
     match reply.utf8_lossy().trim().lower_ascii() {
-      "" | "y" | "yes" => return true
+      "" => return enter_means_yes
+      "y" | "yes" => return true
       "n" | "no" => return false
       else => {}
     }
@@ -308,15 +311,16 @@ fn stop_if_closed(case: Case) {
   }
 }
 
-fn answer(case: Case) {
+// The dispute is this run's until the result is dropped.
+fn open_dispute(case: Case) -> io.Lock {
   id = case.dispute.id
-  _lock = drafts.lock(case.dispute) catch io.Error { reason: :busy, .. } {
+  lock = drafts.lock(case.dispute) catch io.Error { reason: :busy, .. } {
     fail Stop.not_queued("dispute {id} is open in another run")
   }
 
   stop_if_closed(case)
   point_out_leftovers(case)
-  edit_until_queued(case, drafts.load(case.dispute) else template.build(case))
+  lock
 }
 
 // Lists what the kept draft would be queued as, and returns that, or lists its problems.
@@ -339,6 +343,18 @@ fn check_draft(case: Case) -> submissions.Submission? {
       none
     }
   }
+}
+
+// Returns whether the kept draft was queued. The question may wait for hours, so the letter is
+// checked again after it, and the clerk's yes only covers what was listed.
+fn queue_draft(case: Case) -> Bool {
+  listed = check_draft(case) else return false
+  if not confirm("Queue it?", enter_means_yes: false) {
+    fail not_queued(case, "nothing was queued")
+  }
+
+  if drafts.load(case.dispute) != listed.letter { fail changed_since_listed(case, "the draft") }
+  hand_in(case, listed.letter, listed.exhibits)
 }
 
 fn report(exit_code: u8, message: Str) -> u8 {
@@ -370,7 +386,12 @@ fn run(options: Options) -> u8 {
       return if check_draft(case) is none { 1 } else { 0 }
     }
 
-    answer(case)
+    _lock = open_dispute(case)
+    if options.queue {
+      return if queue_draft(case) { 0 } else { 1 }
+    }
+
+    edit_until_queued(case, drafts.load(case.dispute) else template.build(case))
   } catch failure {
     return match failure {
       Stop(:not_queued(message)) => report(1, message)

@@ -898,6 +898,13 @@ test "an exhibit that can't be read ends the run, and the draft is kept" with sc
   })
 }
 
+// Lists just this dispute, under a reason code that has these JSON fields.
+fn write_reason(id: Str, limit: Int, reason: Str) {
+  network = "\"max_bytes\": {limit}, \"reasons\": \{\"N1\": \{{reason}}}"
+  write_file("rules.json", "\{\"networks\": \{\"examplecard\": \{{network}}}}")
+  write_file("disputes.csv", "id,network,reason_code,opened\n{id},examplecard,N1,2020-01-01\n")
+}
+
 const three_sections = `"Order confirmation", "Proof of delivery", "Messages with the customer"`
 
 // Checks a draft under a reason code with those three sections. `files` are in exhibits/.
@@ -911,9 +918,7 @@ fn check_under(
   var reason =
     `"title": "Goods not received", "response_days": 36500, "sections": [` + "{three_sections}]"
   if needs is some(titles) { reason.add(", \"needs_exhibit\": [{titles}]") }
-  network = "\"max_bytes\": {limit}, \"reasons\": \{\"N1\": \{{reason}}}"
-  write_file("rules.json", "\{\"networks\": \{\"examplecard\": \{{network}}}}")
-  write_file("disputes.csv", "id,network,reason_code,opened\n{id},examplecard,N1,2020-01-01\n")
+  write_reason(id, limit, reason)
   if draft is some(text) { write_file("drafts/{id.percent_encode()}/letter.md", text) }
   for (name, contents) in files { write_file("exhibits/{name}", contents) }
   check(id)
@@ -1073,5 +1078,148 @@ test "whatever fails, a letter is never queued without its exhibit" with scenari
     }
 
     expect read_file(slip_file) == "Signed"
+  })
+}
+
+const last_look = "Queue it? [y/N] "
+const was_declined = "rebuttal: nothing was queued; {kept}"
+
+// Runs `--queue`, which mustn't open the editor or change the draft.
+fn queue(input: Str, id: Str = "D1") -> CommandResult {
+  file = "drafts/{id.percent_encode()}/letter.md"
+  draft = scenarios.read_file_bytes(file)
+  visits = Clerk.shown.size
+  attempt = run_command("--queue {id}", input: input)
+  expect scenarios.read_file_bytes(file) == draft and Clerk.shown.size == visits
+  attempt
+}
+
+const signed_draft = "## Order confirmation\nThe order was confirmed by email.\n\n"
+  + "## Proof of delivery\nAnn signed for it.\nExhibit: slip.txt\n\nSincerely,\nThe shop\n"
+
+const signed_list =
+  "  - Order confirmation\n  - Proof of delivery\n  - exhibit \"slip.txt\" (15 bytes)\n"
+
+const signed_is_offered = "Ready (151 of 10000 bytes), with:\n{signed_list}{last_look}"
+
+// Sets up a dispute whose draft and exhibit come to 151 bytes.
+fn finish_draft(id: Str = "D1", limit: Int = 10000) {
+  reason = `"title": "Goods not received", "response_days": 36500, `
+    + `"sections": ["Order confirmation", "Proof of delivery"], `
+    + `"needs_exhibit": ["Proof of delivery"]`
+  write_reason(id, limit, reason)
+  write_file("drafts/{id.percent_encode()}/letter.md", signed_draft)
+  write_file("exhibits/{id.percent_encode()}/slip.txt", "Reçu: Ann Lee\n")
+}
+
+test "a yes queues the kept draft once, with no editor, just as an ordinary run does"
+    with scenarios {
+  at_desk(() => {
+    finish_draft("CB/7", 151)
+    contents = "(151 of 151 bytes), with:\n{signed_list}"
+    expect queue("y\n", "CB/7")
+      == CommandResult { stdout: "Ready {contents}{last_look}Queued queue/CB%2F7.json {contents}" }
+    expect queue("y\n", "CB/7") == CommandResult {
+      exit_code: 1,
+      stderr: "rebuttal: dispute CB/7 is already queued, in queue/CB%2F7.json\n",
+    }
+
+    files = ["queue/CB%2F7.json", "answered/CB%2F7.json"]
+    saved = files.map(file => read_file(file))
+    for file in files { remove_file(file) }
+    expect run_command("CB/7").exit_code == 0
+    expect files.map(file => read_file(file)) == saved
+  })
+}
+
+test "any other reply asks again, without the list" with scenarios {
+  unclear = each("maybe", "ye", "y n", "yes please")
+  yes = each(" YES \n", "Y\r\n", "\tyes")
+  at_desk([], () => {
+    finish_draft()
+    expect queue("{unclear}\n{yes}") == CommandResult {
+      stdout: "{signed_is_offered}{last_look}"
+        + "Queued queue/D1.json (151 of 10000 bytes), with:\n{signed_list}",
+    }
+  })
+}
+
+test "no, Enter alone and the end of input queue nothing" with scenarios {
+  (input, rest) = each(
+    ("n\ny\n", ""),
+    (" No \ny\n", ""),
+    ("\ny\n", ""),
+    ("  \ny\n", ""),
+    ("", "\n"),
+    ("maybe\n", "{last_look}\n"),
+  )
+  at_desk(() => {
+    finish_draft()
+    expect queue(input)
+      == CommandResult { exit_code: 1, stdout: "{signed_is_offered}{rest}", stderr: was_declined }
+    expect read_file(queue_file) is none and read_file(answered_file) is none
+  })
+}
+
+test "going on without leftover text is no yes to queuing" with scenarios {
+  (input, rest) =
+    each(("\n\ny\n", signed_is_offered), ("y\n", "{signed_is_offered}\n"), ("n\ny\n", ""))
+  at_desk(() => {
+    finish_draft()
+    write_file("drafts/D1/left.md", "Newer words\n")
+    expect queue(input) == CommandResult {
+      exit_code: 1,
+      stdout: "An interrupted run left text that may be newer than the draft:\n"
+        + "  - drafts/D1/left.md\n"
+        + "To work from it, move it to {draft_file}. If you don't need it, delete it.\n"
+        + "A swap file has to be recovered by its editor first, as in: vim -r FILE\n"
+        + "Go on without it? [Y/n] {rest}",
+      stderr: was_declined,
+    }
+
+    expect queued_letter() is none and read_file("drafts/D1/left.md") == "Newer words\n"
+  })
+}
+
+test "a draft that has problems, or is missing, isn't offered" with scenarios {
+  at_desk(() => {
+    finish_draft()
+    write_file(draft_file, signed_draft.replace("The order was confirmed by email.\n", ""))
+    write_file("exhibits/D1/invoice.txt", "Invoice 1042\n")
+    expect queue("y\n") == refused([
+      `the section "## Order confirmation" is empty`,
+      `the exhibit "invoice.txt" isn't cited`,
+    ])
+
+    remove_file(draft_file)
+    expect queue("y\n")
+      == CommandResult { exit_code: 1, stderr: "rebuttal: dispute D1 has no draft\n" }
+    expect queued_letter() is none
+  })
+}
+
+test "--queue has an ordinary run's refusals" with scenarios {
+  at_desk(() => {
+    write_file(draft_file, good)
+    match each("open", "answered", "late", "mistaken") {
+      "open" => _ = start_editing(good)
+      "answered" => write_file(answered_file, "earlier")
+      "late" => set_clock("2027-02-01T12:00:00Z")
+      else => write_file("rules.json", rules_json.replace("red", "blue"))
+    }
+
+    attempt = queue("y\n")
+    expect attempt == run_command("D1") and attempt.exit_code != 0 and attempt.stdout == ""
+    expect queued_letter() is none
+  })
+}
+
+test "--check and --queue can't be given together" with scenarios {
+  at_desk(() => {
+    finish_draft()
+    attempt = run_command(each("--check --queue D1", "--queue D1 --check"), input: "y\n")
+    expect attempt.exit_code == 2 and attempt.stdout == "" and queued_letter() is none
+    expect attempt.stderr.contains("--check") and attempt.stderr.contains("--queue")
+    expect run_command("--help").stdout.contains("--queue")
   })
 }
