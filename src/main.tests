@@ -1223,3 +1223,147 @@ test "--check and --queue can't be given together" with scenarios {
     expect run_command("--help").stdout.contains("--queue")
   })
 }
+
+// Returns once `Queue it?` is waiting for its reply.
+fn start_queuing() -> scenarios.HostProcess {
+  process = start_command("--queue D1")
+  wait(10s)
+  expect process.stdout().ends_with(last_look)
+  process
+}
+
+// Returns the exit code and whatever is printed after the question.
+fn say_yes(process: scenarios.HostProcess) -> CommandResult {
+  asked = process.stdout()
+  process.type_text("y\n")
+  exit_code = process.wait_for_exit(1m) else panic("the run ends")
+  CommandResult { exit_code, stdout: process.stdout().trim_prefix(asked), stderr: process.stderr() }
+}
+
+fn held_back(what: Str) -> CommandResult {
+  why = "nothing was queued, since {what} was changed while the question waited"
+  CommandResult { exit_code: 1, stderr: "rebuttal: {why}; {kept}" }
+}
+
+test "a yes counts on the day that it's given, up to the deadline" with scenarios {
+  is_late = each(false, true)
+  at_desk(() => {
+    write_file(draft_file, good)
+    set_clock("2027-01-30T12:00:00Z")
+    process = start_queuing()
+    set_clock(if is_late { "2027-02-01T00:00:00Z" } else { "2027-01-31T23:59:00Z" })
+    attempt = say_yes(process)
+    if is_late {
+      expect attempt == refused(["the response deadline was 2027-01-31"])
+      expect queued_letter() is none
+    } else {
+      expect attempt.exit_code == 0
+      expect read_file(queue_file) is some(record) and record.contains(`"queued_on":"2027-01-31"`)
+    }
+  })
+}
+
+test "a yes doesn't cover a draft that was changed after it was listed" with scenarios {
+  rewritten: Str? = each(none, partial, "## Receipt\nAttached.\n## Delivery\nSIGNED FOR.\n")
+  at_desk(() => {
+    write_file(draft_file, good)
+    process = start_queuing()
+    if rewritten is some(text) { write_file(draft_file, text) } else { remove_file(draft_file) }
+
+    var expected = held_back("the draft")
+    if rewritten is none { expected.stderr = expected.stderr.replace("; {kept}", "\n") }
+    expect say_yes(process) == expected
+    expect queued_letter() is none and read_file(draft_file) == rewritten
+  })
+}
+
+test "a yes doesn't cover exhibits that were changed after they were listed" with scenarios {
+  (file, contents, expected) = each(
+    (slip_file, "SIGNED", held_back("an exhibit")),
+    (slip_file, "Signed twice", held_back("an exhibit")),
+    (slip_file, "", refused([`the exhibit "slip.pdf" is empty`])),
+    ("exhibits/D1/new.pdf", "Invoice", refused([`the exhibit "new.pdf" isn't cited`])),
+  )
+  at_desk(() => {
+    write_file(draft_file, citing)
+    write_file(slip_file, "Signed")
+    process = start_queuing()
+    write_file(file, contents)
+    expect say_yes(process) == expected and queued_letter() is none
+  })
+}
+
+test "a dispute that was answered while the question waited isn't queued" with scenarios {
+  (file, exit_code) = each((answered_file, u8(1)), (queue_file, u8(3)))
+  at_desk(() => {
+    write_file(draft_file, good)
+    process = start_queuing()
+    write_file(file, "theirs")
+    attempt = say_yes(process)
+    expect attempt.exit_code == exit_code and attempt.stdout == ""
+    for other in [answered_file, queue_file] {
+      expect read_file(other) == if other == file { some("theirs") } else { none }
+    }
+  })
+}
+
+test "the dispute stays open while the question waits, and can still be checked" with scenarios {
+  at_desk(() => {
+    write_file(draft_file, good)
+    process = start_queuing()
+    is_open = CommandResult {
+      exit_code: 1,
+      stderr: "rebuttal: dispute D1 is open in another run\n",
+    }
+
+    expect run_command("D1") == is_open and queue("y\n") == is_open
+    expect check() == CommandResult { stdout: good_is_ready }
+    expect say_yes(process).exit_code == 0 and queued_letter() == good
+  })
+}
+
+test "a signal at the question queues nothing" with scenarios {
+  at_desk(() => {
+    write_file(draft_file, good)
+    process = start_queuing()
+    process.type_text("y")
+    process.signal(each(:int, :hup, :term))
+    expect process.wait_for_exit(1m) is some(exit_code) and exit_code != 0
+    expect queued_letter() is none and read_file(draft_file) == good
+  })
+}
+
+test "of three clerks who say yes or edit at once, one queues a letter" with scenarios {
+  at_desk(() => {
+    write_file(draft_file, good)
+    Clerk.will([Visit { saves: "{good}Edited." }])
+    runs = simulate(only: [], () => {
+      started = ["--queue D1", "D1", "--queue D1"].map(line => start_command(line))
+      for process in started { process.type_text("y\n") }
+      started.map(process => process.wait_for_exit(1h) else panic("the run ends"))
+    })
+
+    expect runs.sorted() == [0, 1, 1]
+    expect queued_letter() == if runs[1] == 0 { "{good}Edited." } else { good }
+    expect read_file(draft_file) == queued_letter()
+  })
+}
+
+test "whatever fails, --queue leaves the draft alone and queues nothing without a yes"
+    with scenarios {
+  reply = each("y\n", "\n")
+  at_desk(() => {
+    Clerk.will([Visit { saves: citing }])
+    _ = run_command("D1")
+    write_file(slip_file, "Signed")
+    attempt = simulate(() => run_command("--queue D1", input: reply))
+    power_loss()
+    expect read_file(draft_file) == citing and Clerk.shown.size == 1
+    if attempt.exit_code == 0 { expect queued_letter() == citing }
+    if queued_exhibits() is some(queued) {
+      expect reply == "y\n" and queued == [("slip.pdf", copy "Signed".bytes)]
+    }
+
+    if read_file(answered_file) is some(answered) { expect read_file(queue_file) == answered }
+  })
+}
