@@ -591,9 +591,14 @@ table Letter   | text: Str | suits_red: Bool | suits_blue: Bool {
   wiped        | ""        | false           | false
 }
 
+fn Letter.suits(self, listed: Listed) -> Bool {
+  if listed is :red { @suits_red } else { @suits_blue }
+}
+
 type Action =
   | finish(Listed, Letter)
   | abandon(Listed, Letter)
+  | take_last_look(Listed, says_yes: Bool)
   | send(Listed)
   | delete_copy(Listed)
   | wait_eight_days
@@ -605,6 +610,16 @@ data Files {
   queued: Text? = none,
   queued_on: time.Date? = none,
   answered: Text? = none,
+}
+
+fn Files.is_open(self, listed: Listed, day: Int) -> Bool {
+  @queued is none and @answered is none and day <= listed.last_day
+}
+
+fn Files.queue_draft(edit self, listed: Listed, day: Int) {
+  @queued = @draft
+  @queued_on = time.Date { year: 2027, month: 1, day }
+  @answered = read_file("queue/{listed.id}.json")
 }
 
 test "a series of runs agrees with a plain model" (actions: Actions) with scenarios {
@@ -620,6 +635,18 @@ test "a series of runs agrees with a plain model" (actions: Actions) with scenar
       (listed, written, is_finished) = match action {
         :finish(listed, written) => (listed, written, true)
         :abandon(listed, written) => (listed, written, false)
+        :take_last_look(listed, says_yes) => {
+          edit files = model[Int(listed)]
+          asks = files.is_open(listed, day)
+            and Letter.all.any(written => files.draft == written.text and written.suits(listed))
+          attempt = queue(if says_yes { "y\n" } else { "\n" }, listed.id)
+          expect attempt.stdout.contains(last_look) == asks
+          expect attempt.exit_code == if asks and says_yes { 0 } else { 1 }
+
+          if asks and says_yes { files.queue_draft(listed, day) }
+          for other in Listed.all { expect files_of(other) == model[Int(other)] }
+          continue
+        }
         :send(listed) => {
           remove_file("queue/{listed.id}.json")
           model[Int(listed)].queued = none
@@ -639,9 +666,8 @@ test "a series of runs agrees with a plain model" (actions: Actions) with scenar
       }
 
       edit files = model[Int(listed)]
-      opens = files.queued is none and files.answered is none and day <= listed.last_day
-      suits = if listed is :red { written.suits_red } else { written.suits_blue }
-      queues = opens and is_finished and suits
+      opens = files.is_open(listed, day)
+      queues = opens and is_finished and written.suits(listed)
       visits = Clerk.shown.size
       Clerk.will([Visit { saves: written.text, exit_code: if is_finished { 0 } else { 1 } }])
       expect run_command(listed.id).exit_code == if queues { 0 } else { 1 }
@@ -649,12 +675,7 @@ test "a series of runs agrees with a plain model" (actions: Actions) with scenar
       if opens and files.draft is some(draft) { expect Clerk.shown[visits] == draft }
 
       if opens { files.draft = written.text }
-      if queues {
-        files.queued = written.text
-        files.queued_on = time.Date { year: 2027, month: 1, day }
-        files.answered = read_file("queue/{listed.id}.json")
-      }
-
+      if queues { files.queue_draft(listed, day) }
       for other in Listed.all { expect files_of(other) == model[Int(other)] }
     }
   })

@@ -51,6 +51,11 @@ tr '"' '\n' < queue/D1.json | tail -n 2 | head -n 1 | base64 -d | cmp - exhibits
 cmp queue/D1.json answered/D1.json
 
 rm queue/D1.json answered/D1.json
+echo y | "$PROGRAM" --queue D1 > out
+tr '"' '\n' < queue/D1.json | tail -n 2 | head -n 1 | base64 -d | cmp - exhibits/D1/scan
+cmp queue/D1.json answered/D1.json
+
+rm queue/D1.json answered/D1.json
 printf x > exhibits/D1/scan
 awk 'BEGIN {
   for (i = 0; i < 20000; i++) {
@@ -62,3 +67,5 @@ awk 'BEGIN {
 }' >> drafts/D1/letter.md
 "$PROGRAM" --check D1 > out
 test "$(grep -c '^  - exhibit ' out)" = 20001
+echo y | "$PROGRAM" --queue D1 > out
+test "$(grep -c '^  - exhibit ' out)" = 40002

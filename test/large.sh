@@ -28,3 +28,9 @@ EDITOR='cp exact' "$PROGRAM" D200000 < /dev/null > out
 grep -qF '(20000000 of 20000000 bytes)' out
 test -s queue/D200000.json
 cmp queue/D200000.json answered/D200000.json
+
+rm queue/D200000.json answered/D200000.json
+echo y | "$PROGRAM" --queue D200000 > out
+grep -qF 'Queued queue/D200000.json (20000000 of 20000000 bytes)' out
+cmp queue/D200000.json answered/D200000.json
+cmp exact drafts/D200000/letter.md
