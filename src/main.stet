@@ -8,6 +8,7 @@ import printf
 import sockets
 import system
 import time
+import user
 import zone
 import ./checks { Case, Problem }
 import ./disputes
@@ -17,7 +18,7 @@ import ./rulebook
 import ./submissions
 import ./template
 
-// The run is a check just if the clerk asked for one.
+// The run has just the options that the clerk gave.
 claim before run(given) {
   any cli.read<Options>(_, _, _, _, _) returned options { options == given }
 }
@@ -53,11 +54,32 @@ claim before drafts.revise(_, _) {
     and after confirm returned _ { drafts.load called }
 }
 
+spec fn asks_to_queue() -> Bool {
+  any cli.read<Options>(_, _, _, _, _) returned options { options.queue }
+}
+
 // A letter is only handed in as the clerk last left it, and after it has been kept as the draft.
-claim before submissions.submit(_, text) {
-  last drafts.revise(_, _) returned revision
-    and revision is :finished(written, _)
-    and written == text
+claim before submissions.submit(case, text) {
+  if asks_to_queue() {
+    last drafts.load(case.dispute) returned draft and draft == text
+  } else {
+    last drafts.revise(_, _) returned revision
+      and revision is :finished(written, _)
+      and written == text
+  }
+}
+
+spec fn typed_yes() -> Bool {
+  last io.read_stdin_line returned reply
+    and reply is some(typed)
+    and typed.utf8_lossy().trim().lower_ascii() is "y" | "yes"
+}
+
+// With --queue, nothing is queued unless the last question was this one, and the clerk typed a yes.
+claim before submissions.write(_, _) {
+  if asks_to_queue() {
+    last confirm(question, _) returned true and question == "Queue it?" and typed_yes()
+  }
 }
 
 // A dispute that opens after tomorrow gets no folder, no editor and no place in the queue.
@@ -81,6 +103,11 @@ claim before submissions.is_queued(case) {
 
 claim before drafts.revise(dispute, _) { drafts.lock(dispute) returned _ and not asks_for_check() }
 
+// Nor is a letter handed in without that lock and that look in queue/.
+claim before submissions.submit(case, _) {
+  drafts.lock(case.dispute) returned _ and last submissions.is_queued(case) returned false
+}
+
 // In the other order, a letter could be copied and sent between the two looks.
 claim before submissions.is_answered(case) { submissions.is_queued(case) returned false }
 
@@ -91,10 +118,15 @@ claim before drafts.revise(_, _) {
 }
 
 // A letter is only queued if answered/ was found to have none for its dispute after the editor
-// closed, since another machine may have answered meanwhile.
+// closed and the last question was answered, since another machine may have answered meanwhile.
 claim before submissions.write(_, _) {
   last load_case returned case
     and after drafts.revise returned _ { io.exists(submissions.answered_path(case)) returned false }
+}
+
+claim before submissions.write(_, _) {
+  last load_case returned case
+    and after confirm returned _ { io.exists(submissions.answered_path(case)) returned false }
 }
 
 // A run tries to queue one letter at most.
@@ -186,6 +218,8 @@ fn warn_of_no_copy(case: Case, cause: io.Error) {
 
 // The end of input means no, or an unattended run would never stop.
 fn confirm(question: Str, enter_means_yes: Bool = true) -> Bool {
+  claim if succeeds and not enter_means_yes { result == typed_yes() }
+
   choices = if enter_means_yes { "[Y/n]" } else { "[y/N]" }
   loop {
     io.write_stdout("{question} {choices} ")
@@ -330,6 +364,7 @@ fn check_draft(case: Case) -> submissions.Submission? {
   }
 
   claim (succeeds and result is not none) == (submissions.review returned :ready(_))
+  claim if succeeds and result is some(listed) { show_contents("Ready", case, listed) returned _ }
 
   id = case.dispute.id
   text = drafts.load(case.dispute) else fail Stop.not_queued("dispute {id} has no draft")
@@ -348,6 +383,28 @@ fn check_draft(case: Case) -> submissions.Submission? {
 // Returns whether the kept draft was queued. The question may wait for hours, so the letter is
 // checked again after it, and the clerk's yes only covers what was listed.
 fn queue_draft(case: Case) -> Bool {
+  claim before confirm(_, _) {
+    submissions.review returned :ready(_) and show_contents returned _
+  }
+
+  claim before submissions.write(_, queued) {
+    last show_contents("Ready", case, listed) returned _
+      and queued.letter == listed.letter
+      and queued.exhibits == listed.exhibits
+  }
+
+  // The draft, the exhibits and the date are all read again after the yes.
+  claim before submissions.write(_, _) {
+    after confirm returned _ {
+      drafts.load called and exhibits.load called and submissions.today called
+    }
+  }
+
+  // After a yes, the letter is handed in, or else the run says why not.
+  claim if succeeds {
+    after confirm returned true { submissions.submit returned _ }
+  }
+
   listed = check_draft(case) else return false
   if not confirm("Queue it?", enter_means_yes: false) {
     fail not_queued(case, "nothing was queued")
@@ -374,6 +431,9 @@ fn run(options: Options) -> u8 {
       and submissions.submit never called
       and confirm never called
   }
+
+  // Of those three, --queue leaves out the one that opens the editor and saves drafts.
+  claim if options.queue { drafts.revise never called and user.any_editor never called }
 
   // Text that couldn't be saved is printed, since that may be its only copy.
   claim after drafts.save(_, _, text) failed _ { Console.print(text) called }
