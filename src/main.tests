@@ -1,4 +1,5 @@
 // These tests run the real main on a simulated machine, whose editor follows a script.
+import file_details
 import json
 import settings
 import sim
@@ -1386,5 +1387,65 @@ test "whatever fails, --queue leaves the draft alone and queues nothing without 
     }
 
     if read_file(answered_file) is some(answered) { expect read_file(queue_file) == answered }
+  })
+}
+
+// These two act on the machine's disk as another program would.
+fn make_link(target: Path, at: Path) {
+  main_host().edit_disk(disk => {
+    with Fs, Disk, FileInfo, FileControl = edit disk {
+      file_details.make_symlink(target, at) catch e { panic("{e}") }
+    }
+  })
+}
+
+fn move(from: Path, to: Path) {
+  main_host().edit_disk(disk => {
+    with Fs, Disk, FileInfo, FileControl = edit disk {
+      expect Fs.rename(:path(from), :path(to)) is :done
+    }
+  })
+}
+
+fn leads_nowhere(folder: Str) -> CommandResult {
+  CommandResult {
+    exit_code: 3,
+    stderr: "rebuttal: {folder} is there but doesn't lead to a folder; its drive may be away\n",
+  }
+}
+
+test "a dispute isn't answered again while the drive that has answered/ is away" with scenarios {
+  at_desk(() => {
+    write_file("share/D2.json", "earlier")
+    make_link("share", "answered")
+    write_file(draft_file, good)
+    expect queue("y\n").exit_code == 0
+    remove_file(queue_file)
+
+    move("share", "away")
+    expect queue("y\n") == leads_nowhere("answered") and queued_letter() is none
+    move("away", "share")
+    expect queue("y\n") == CommandResult { exit_code: 1, stderr: is_answered_already }
+  })
+}
+
+test "an exhibit isn't left out while the drive that has exhibits/ is away" with scenarios {
+  at_desk(() => {
+    write_file("share/D1/slip.pdf", "Signed")
+    make_link("share", "exhibits")
+    write_file(draft_file, good)
+    expect queue("y\n") == refused([`the exhibit "slip.pdf" isn't cited`])
+
+    move("share", "away")
+    expect queue("y\n") == leads_nowhere("exhibits") and queued_letter() is none
+  })
+}
+
+test "a plain file in a folder's place stops each kind of run" with scenarios {
+  (folder, command) = each(("answered", "--queue D1"), ("exhibits", "--check D1"), ("queue", "D1"))
+  at_desk(() => {
+    write_file(draft_file, good)
+    write_file(folder, "not a folder\n")
+    expect run_command(command, input: "y\n") == leads_nowhere(folder) and Clerk.shown.is_empty()
   })
 }
