@@ -129,6 +129,38 @@ claim before submissions.write(_, _) {
     and after confirm returned _ { io.exists(submissions.answered_path(case)) returned false }
 }
 
+// A claim can't write out a Path. These are apart from the code's list, so as to catch a slip
+// there.
+const answered_folder: Path = "answered"
+const queue_folder: Path = "queue"
+const exhibits_folder: Path = "exhibits"
+const drafts_folder: Path = "drafts"
+
+spec fn is_folder_or_absent(name: Path) -> Bool {
+  io.exists(name) returned false or any io.stat(place) returned found {
+    place == name and found is some(stat) and stat.kind is :folder
+  }
+}
+
+spec fn can_look_in_each_folder() -> Bool {
+  is_folder_or_absent(answered_folder)
+    and is_folder_or_absent(queue_folder)
+    and is_folder_or_absent(exhibits_folder)
+    and is_folder_or_absent(drafts_folder)
+}
+
+// A drive that's away seems to have no earlier answer and no exhibits. So nothing is queued unless
+// the four folders were in order after those had been looked for.
+claim before submissions.write(_, _) {
+  can_look_in_each_folder()
+    and (after submissions.is_answered returned _ { can_look_in_each_folder() })
+    and after exhibits.measure returned _ { can_look_in_each_folder() }
+}
+
+// Nor does any run get as far as the draft without such a look.
+claim before drafts.lock(_) { can_look_in_each_folder() }
+claim before drafts.load(_) { can_look_in_each_folder() }
+
 // A run tries to queue one letter at most.
 claim before submissions.write(_, _) { not submissions.write called }
 

@@ -800,14 +800,18 @@ test "an id that names another folder is refused before the editor opens" with s
 
 const good_is_ready = "Ready (45 of 200 bytes), with:\n  - Receipt\n  - Delivery\n"
 
-// Runs `--check`, which mustn't touch the disk, open the editor or take the answer that's typed.
-fn check(id: Str = "D1") -> CommandResult {
+fn changes_tried() -> Int {
   var changes = 0
   main_host().edit_disk(disk => { changes = disk.changes_tried })
+  changes
+}
+
+// Runs `--check`, which mustn't touch the disk, open the editor or take the answer that's typed.
+fn check(id: Str = "D1") -> CommandResult {
+  changes = changes_tried()
   visits = Clerk.shown.size
   checked = run_command("--check {id}", input: "y\n")
-  main_host().edit_disk(disk => { expect disk.changes_tried == changes })
-  expect Clerk.shown.size == visits
+  expect changes_tried() == changes and Clerk.shown.size == visits
   checked
 }
 
@@ -1447,5 +1451,114 @@ test "a plain file in a folder's place stops each kind of run" with scenarios {
     write_file(draft_file, good)
     write_file(folder, "not a folder\n")
     expect run_command(command, input: "y\n") == leads_nowhere(folder) and Clerk.shown.is_empty()
+  })
+}
+
+const desk_folders: [Path] = ["answered", "queue", "exhibits", "drafts"]
+
+type Obstacle = broken_link | plain_file | link_to_file | link_to_itself
+
+// Moves what the folder holds to aside/, and puts the obstacle in its place.
+fn obstruct(folder: Path, obstacle: Obstacle) {
+  write_file("{folder}/.keep", "")
+  move(folder, "aside")
+  match obstacle {
+    :broken_link => make_link("unmounted", folder)
+    :plain_file => write_file("{folder}", "not a folder\n")
+    :link_to_file => make_link("rules.json", folder)
+    :link_to_itself => make_link(folder, folder)
+  }
+}
+
+test "no run starts while one of the four folders can't be looked in, late or not" with scenarios {
+  folder = each(desk_folders)
+  obstacle = each(Obstacle.all)
+  command = each("D1", "--check D1", "--queue D1")
+  is_late = each(false, true)
+  at_desk(() => {
+    write_file(draft_file, good)
+    obstruct(folder, obstacle)
+    if is_late { set_clock("2027-02-01T12:00:00Z") }
+
+    changes = changes_tried()
+    attempt = run_command(command, input: "y\n")
+    expect attempt.exit_code == 3 and attempt.stdout == ""
+    expect attempt.stderr.starts_with("rebuttal: {folder}")
+    expect changes_tried() == changes and Clerk.shown.is_empty()
+  })
+}
+
+// Where a run can be kept waiting for the clerk.
+type Pause = in_editor | at_queue_it | at_reopen | at_go_on
+
+// Returns once a run is waiting there. If it went on, it would queue the letter.
+fn start_and_pause(pause: Pause) -> scenarios.HostProcess {
+  write_file(draft_file, good)
+  match pause {
+    :in_editor => return start_editing(good)
+    :at_queue_it => return start_queuing()
+    :at_reopen => Clerk.will([Visit { saves: partial }, Visit { saves: good }])
+    :at_go_on => write_file("drafts/D1/left.md", "Newer words\n")
+  }
+
+  process = start_command("D1")
+  wait(10s)
+  expect process.stdout().ends_with("? [Y/n] ")
+  process
+}
+
+test "a folder that goes away while the run waits ends it, and the text is kept" with scenarios {
+  folder = each(desk_folders)
+  obstacle = each(Obstacle.all)
+  pause = each(Pause.all)
+  at_desk(() => {
+    process = start_and_pause(pause)
+    draft = read_file(draft_file)
+    visits = Clerk.shown.size
+    obstruct(folder, obstacle)
+    process.type_text("y\n")
+
+    expect process.wait_for_exit(2h) == 3 and process.stderr().starts_with("rebuttal: {folder}")
+    expect queued_letter() is none and Clerk.shown.size == visits
+    expect read_file(if "{folder}" == "drafts" { "aside/D1/letter.md" } else { draft_file })
+      == draft
+  })
+}
+
+test "whenever a drive goes away, what's on it still holds the letter back" with scenarios {
+  operation = each(1..=last_operation)
+  (folder, file): (Path, Str) = each(("answered", "D1.json"), ("exhibits", "D1/slip.pdf"))
+  at_desk(() => {
+    write_file("share/.keep", "")
+    make_link("share", folder)
+    process = start_editing(good)
+    process.type_text("n\n")
+    write_file("share/{file}", "From another machine")
+    (_, reached) = sim.pause_at_file_operation(
+      operation,
+      1m,
+      () => process.wait_for_exit(2h),
+      _ => move("share", "away"),
+    )
+
+    if operation == last_operation { expect reached is none }  // So no operation was left out.
+    expect queued_letter() is none and read_file(draft_file) == good
+  })
+}
+
+test "each of the four folders may be a link that works" with scenarios {
+  folder = each(desk_folders)
+  command = each("D1", "--queue D1")
+  at_desk(() => {
+    write_file(draft_file, citing)
+    write_file(slip_file, "Signed")
+    write_file("{folder}/.keep", "")
+    move(folder, "share")
+    make_link("share", folder)
+
+    expect check().exit_code == 0
+    attempt = run_command(command, input: "y\n")
+    expect attempt.exit_code == 0 and attempt.stderr == ""
+    expect check() == CommandResult { exit_code: 1, stderr: is_queued_already }
   })
 }
