@@ -1,9 +1,7 @@
 # Notes
 
 ## Open questions
-- What should a yes to `Queue it?` do if the draft or an exhibit was changed while the question waited?
-  The listed version may be one that you meant to correct, and the new one hasn't had your last look.
-  For now neither is queued: the run ends with exit 1, and running it again lists the new version.
+None.
 
 ## Rules that must always hold
 1. A queued letter has every section that its reason code requires, and none of those is empty.
@@ -23,6 +21,7 @@
 12. `--queue` queues nothing without my yes to `Queue it?`, and then only the letter and the exhibits
     that it listed.
 13. `--queue` never opens an editor or changes my draft.
+14. Nothing is queued while answered/, queue/, exhibits/ or drafts/ is there but can't be looked in.
 
 ## Other rules
 - Today's date is the clerk's machine's, in its own zone or the one in `TZ`. The opening date is day 0,
@@ -61,6 +60,9 @@
 - answered/ is looked at again just before the letter is queued, so an answer from another machine
   during the edit, or while `Queue it?` waits, ends the run with exit 1. If it's only in queue/ by
   then, or if either folder can't be looked in, the exit code is 3.
+- The four folders are also looked at when the editor closes normally, and after a yes to any question.
+  One that doesn't lead to a folder is reported ahead of a late, queued or answered dispute, and in place
+  of the letter's problems.
 - The dispute and its rules are read once, when the run starts. An existing draft isn't updated if
   they have changed, but it's checked against the new ones.
 - disputes.csv has to be well-formed UTF-8 CSV throughout, so a broken row stops every dispute.

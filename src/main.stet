@@ -14,6 +14,7 @@ import ./checks { Case, Problem }
 import ./disputes
 import ./drafts
 import ./exhibits { Exhibit }
+import ./folders
 import ./rulebook
 import ./submissions
 import ./template
@@ -129,37 +130,17 @@ claim before submissions.write(_, _) {
     and after confirm returned _ { io.exists(submissions.answered_path(case)) returned false }
 }
 
-// A claim can't write out a Path. These are apart from the code's list, so as to catch a slip
-// there.
-const answered_folder: Path = "answered"
-const queue_folder: Path = "queue"
-const exhibits_folder: Path = "exhibits"
-const drafts_folder: Path = "drafts"
-
-spec fn is_folder_or_absent(name: Path) -> Bool {
-  io.exists(name) returned false or any io.stat(place) returned found {
-    place == name and found is some(stat) and stat.kind is :folder
-  }
-}
-
-spec fn can_look_in_each_folder() -> Bool {
-  is_folder_or_absent(answered_folder)
-    and is_folder_or_absent(queue_folder)
-    and is_folder_or_absent(exhibits_folder)
-    and is_folder_or_absent(drafts_folder)
-}
-
 // A drive that's away seems to have no earlier answer and no exhibits. So nothing is queued unless
 // the four folders were in order after those had been looked for.
 claim before submissions.write(_, _) {
-  can_look_in_each_folder()
-    and (after submissions.is_answered returned _ { can_look_in_each_folder() })
-    and after exhibits.measure returned _ { can_look_in_each_folder() }
+  folders.check returned _
+    and (after submissions.is_answered returned _ { folders.check returned _ })
+    and after exhibits.measure returned _ { folders.check returned _ }
 }
 
 // Nor does any run get as far as the draft without such a look.
-claim before drafts.lock(_) { can_look_in_each_folder() }
-claim before drafts.load(_) { can_look_in_each_folder() }
+claim before drafts.lock(_) { folders.check returned _ }
+claim before drafts.load(_) { folders.check returned _ }
 
 // A run tries to queue one letter at most.
 claim before submissions.write(_, _) { not submissions.write called }
@@ -275,6 +256,12 @@ fn not_queued(case: Case, why: Str) -> Stop {
   :not_queued(if io.exists(draft) { "{why}; the draft is kept in {draft}" } else { why })
 }
 
+// Ends the run unless the clerk says yes. A drive can go away while the question waits.
+fn ask_to_go_on(case: Case, question: Str, enter_means_yes: Bool = true) {
+  if not confirm(question, enter_means_yes) { fail not_queued(case, "nothing was queued") }
+  folders.check()
+}
+
 fn changed_since_listed(case: Case, what: Str) -> Stop {
   not_queued(case, "nothing was queued, since {what} was changed while the question waited")
 }
@@ -350,7 +337,7 @@ fn edit_until_queued(case: Case, first_draft: Str) {
 
     text = edit_letter(case, text)
     if hand_in(case, text) { return }
-    if not confirm("Reopen the draft?") { fail not_queued(case, "nothing was queued") }
+    ask_to_go_on(case, "Reopen the draft?")
     text = drafts.load(case.dispute) else text
   }
 }
@@ -364,7 +351,7 @@ fn point_out_leftovers(case: Case) {
   for file in leftovers { say("  - {file}") }
   say("To work from it, move it to {drafts.path(case.dispute)}. If you don't need it, delete it.")
   say("A swap file has to be recovered by its editor first, as in: vim -r FILE")
-  if not confirm("Go on without it?") { fail not_queued(case, "nothing was queued") }
+  ask_to_go_on(case, "Go on without it?")
 }
 
 fn stop_if_closed(case: Case) {
@@ -438,10 +425,7 @@ fn queue_draft(case: Case) -> Bool {
   }
 
   listed = check_draft(case) else return false
-  if not confirm("Queue it?", enter_means_yes: false) {
-    fail not_queued(case, "nothing was queued")
-  }
-
+  ask_to_go_on(case, "Queue it?", enter_means_yes: false)
   if drafts.load(case.dispute) != listed.letter { fail changed_since_listed(case, "the draft") }
   hand_in(case, listed.letter, listed.exhibits)
 }
@@ -472,6 +456,7 @@ fn run(options: Options) -> u8 {
 
   {
     case = load_case(options.dispute)
+    folders.check()
     if options.check {
       // A check takes no lock, since a draft is saved whole.
       stop_if_closed(case)
@@ -490,6 +475,7 @@ fn run(options: Options) -> u8 {
       Stop(:bad_setup(message)) => report(2, message)
       zone.UnknownZone(e) => report(2, "{e}")
       io.Error(e) => report(3, e.unquoted())
+      folders.Unreachable(e) => report(3, e.message())
       drafts.NotSaved(lost) => {
         Console.print(lost.text)
         report(3, "{lost.cause.unquoted()}; your text is printed above, so copy it from there")

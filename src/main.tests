@@ -159,12 +159,18 @@ test "deleting both files lets the clerk answer again" with scenarios {
 
 test "a letter whose copy can't be saved stays queued, with a warning" with scenarios {
   at_desk(() => {
-    write_file("answered", "This file is in the folder's way.")
+    write_file("answered/D2.json", "earlier")
+    main_host().edit_disk(disk => {
+      with Fs, Disk, FileInfo, FileControl = edit disk {
+        file_details.chmod("answered", 0o555) catch e { panic("{e}") }
+      }
+    })
+
     Clerk.will([Visit { saves: good }])
     expect run_command("D1") == CommandResult {
       stdout: "Queued queue/D1.json (45 of 200 bytes), with:\n  - Receipt\n  - Delivery\n",
       stderr: "rebuttal: warning: the letter is queued, but its copy couldn't be saved as "
-        + "{answered_file} (answered: it isn't a folder), so once it's sent, "
+        + "{answered_file} ({answered_file}: access is denied), so once it's sent, "
         + "nothing stops a second answer\n",
     }
 

@@ -7,6 +7,7 @@ import time
 import zone
 import ./checks { Case, Problem }
 import ./exhibits { Exhibit }
+import ./folders
 import ./letter
 
 // The letter, its exhibits and its record share a file, so a crash can't leave one without the
@@ -215,6 +216,8 @@ pub fn submit(case: Case, text: Str, approved: [Exhibit]? = none) -> Outcome {
   claim after write returned contents { keep_copy(case, contents) called }
   claim never uses files except [files.read, io.make_folders, write, keep_copy]
 
+  // Otherwise exhibits on a drive that went away during the edit would be listed as missing.
+  folders.check()
   io.make_folders("queue")
   submission = match review(case, text) {
     :ready(passed) => passed
@@ -226,7 +229,10 @@ pub fn submit(case: Case, text: Str, approved: [Exhibit]? = none) -> Outcome {
   // On a network drive, another machine's letter may have been queued and sent since the run began.
   if is_answered(case) { return :already_answered }
 
+  // This comes last, since a drive that has gone away seems to have no exhibits and no answer.
+  folders.check()
   contents = write(path(case), submission)
+  prove not (io.save_new(answered_path(case), _, _) returned _)
   keep_copy(case, contents) catch cause { return :queued(submission, cause) }
   :queued(submission, none)
 }
@@ -255,6 +261,7 @@ fn keep_copy(case: Case, contents: Str) {
     file == answered_path(case) and saved == contents.bytes
   }
 
+  claim succeeds == (io.save_new(answered_path(case), _, _) returned _)
   claim never uses files except [io.make_folders, io.save_new]
 
   as_cleanup(() => {

@@ -80,6 +80,25 @@ cmp sent answered/CB%2F1.json
 expect_exit 1 env EDITOR='sh fill' "$PROGRAM" CB/1 < /dev/null
 expect_text err 'dispute CB/1 is already answered, in answered/CB%2F1.json'
 
+# It stays answered behind a link, and isn't answered again while the link's drive is away.
+mkdir share
+mv answered share
+ln -s share/answered answered
+expect_exit 1 env EDITOR='sh fill' "$PROGRAM" CB/1 < /dev/null
+expect_text err 'already answered'
+mv share away
+expect_exit 3 env EDITOR='sh fill' "$PROGRAM" CB/1 < /dev/null
+expect_text err "answered is there but doesn't lead to a folder"
+
+# Nor is a letter queued if the drive goes away during the edit.
+mv away share
+rm answered/CB%2F1.json
+echo 'mv share away' > unmount
+expect_exit 3 env EDITOR='sh unmount' "$PROGRAM" CB/1 < /dev/null
+expect_text err "answered is there but doesn't lead to a folder"
+test ! -e queue/CB%2F1.json
+mv away share
+
 expect_exit 1 env EDITOR='sh fill' "$PROGRAM" late < /dev/null
 expect_text err 'the response deadline was 2020-01-31'
 
