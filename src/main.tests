@@ -36,6 +36,7 @@ const offer = "Reopen the draft? [Y/n] "
 data Visit {
   saves: Text? = none,
   saves_bytes: List<u8>? = none,
+  swap_extension: Text? = none,  // If it has one, the editor leaves a swap file behind.
   lasts: Duration = 0s,
   exit_code: u8 = 0,
 }
@@ -64,6 +65,12 @@ fn play_visit() -> u8 {
   visit = Clerk.visit(io.read_text(file))
   if visit.saves is some(text) { io.save(file, text) }
   if visit.saves_bytes is some(contents) { io.save(file, contents) }
+  if visit.swap_extension is some(extension) {
+    // Like a real one, this swap file is only of use with the file as it is now.
+    name = file.display().trim_prefix("drafts/D1/")
+    io.save("drafts/D1/.{name}.{extension}", io.read(file))
+  }
+
   _ = tasks.sleep(visit.lasts)
   visit.exit_code
 }
@@ -1566,5 +1573,107 @@ test "each of the four folders may be a link that works" with scenarios {
     attempt = run_command(command, input: "y\n")
     expect attempt.exit_code == 0 and attempt.stderr == ""
     expect check() == CommandResult { exit_code: 1, stderr: is_queued_already }
+  })
+}
+
+// Returns the text of each file in D1's folder, by its name.
+fn draft_folder() -> Map<Text, Text> {
+  var files = Map<Text, Text>()
+  main_host().edit_disk(disk => {
+    for file, contents in disk.files {
+      if file.strip_prefix("drafts/D1/") is some(name) { files[name] = contents.utf8_lossy() }
+    }
+  })
+
+  files
+}
+
+// `hidden_crash` is one behind a wrapper, such as a terminal window, that exits with 0.
+type Ending = hangup | crash | hidden_crash | run_is_killed
+
+data Interruption { saves: Text?, ending: Ending, swap_extension: Text }
+
+// Goes on without any earlier leftovers, and has the editor leave a swap file.
+fn interrupt_edit(interruption: Interruption) {
+  exit_code: u8 = if interruption.ending is :hidden_crash { 0 } else { 137 }
+  Clerk.will([
+    Visit {
+      saves: interruption.saves,
+      swap_extension: interruption.swap_extension,
+      lasts: 1m,
+      exit_code,
+    },
+  ])
+
+  process = start_command("D1")
+  wait(10s)
+  if process.stdout().contains("Go on without it?") { process.type_text("y\n") }
+  wait(10s)
+  match interruption.ending {
+    :hangup => process.signal(:hup)
+    :run_is_killed => process.signal(:kill)
+    :crash | :hidden_crash => process.type_text("n\n")
+  }
+
+  wait(2m)
+}
+
+test "however edits end, each swap file keeps the text that it's recovered from" with scenarios {
+  has_draft = each(false, true)
+  first = Interruption {
+    saves: each(none, "Saved once."),
+    ending: each(Ending.all),
+    swap_extension: each("swp", "kate-swp"),
+  }
+
+  second = Interruption {
+    saves: each(none, "Saved again."),
+    ending: each(Ending.all),
+    swap_extension: "swo",
+  }
+
+  at_desk(() => {
+    if has_draft { write_file(draft_file, partial) }
+    interrupt_edit(first)
+    interrupt_edit(second)
+
+    files = draft_folder()
+    swap_files = files.keys().filter(name => name.starts_with(".tmp"))
+    expect swap_files.size == 2
+    for name in swap_files {
+      expect files.get(name.trim_prefix(".").cut_last('.').0) == files.get(name)
+    }
+  })
+}
+
+test "an edit that leaves no swap file leaves no working copy" with scenarios {
+  saves: Text? = each(none, partial)
+  exit_code: u8 = each(0, 1)
+  at_desk(() => {
+    write_file("drafts/D1/.earlier.md.swp", "Typed last week")
+    Clerk.will([Visit { saves, exit_code }])
+    _ = run_command("D1", input: "y\nn\n")
+    expect Clerk.shown.size == 1
+    expect draft_folder().keys().all(name => name.starts_with("letter.md") or name.contains(".swp"))
+  })
+}
+
+test "whatever is pointed out, putting it in the draft's place costs no saved text" with scenarios {
+  name = each("tmp-1.md", "tmp-1.md.save", "#tmp-1.md#", ".tmp-1.md.swp", ".tmp-1.md.kate-swp")
+  command = each("D1", "--queue D1")
+  earlier_copy: Str? = each(none, partial, good.upper_ascii(), good)
+  at_desk(() => {
+    write_file(draft_file, good)
+    if earlier_copy is some(text) { write_file("{draft_file}.1", text) }
+    write_file("drafts/D1/{name}", "## Rec")
+    for _ in 0..2 {
+      expect run_command(command, input: "n\n").stdout.contains(name)
+    }
+
+    expect read_file(draft_file) == good
+
+    move("drafts/D1/{name}", "drafts/D1/letter.md")
+    expect draft_folder().values().count(text => text == good) == 1
+    if earlier_copy is some(text) { expect read_file("{draft_file}.1") == text }
   })
 }
