@@ -22,14 +22,15 @@ None.
     that it listed.
 13. `--queue` never opens an editor or changes my draft.
 14. Nothing is queued while answered/, queue/, exhibits/ or drafts/ is there but can't be looked in.
+15. Following the program's own advice never costs me text that I had saved.
 
 ## Other rules
 - Today's date is the clerk's machine's, in its own zone or the one in `TZ`. The opening date is day 0,
   and the last day counts in full, with no margin before midnight: a dispute opened on 1 January with
   30 days can be answered until the end of 31 January.
 - A passing draft is queued without a question whenever the editor ends normally, even after `:q!`.
-- The editor works on a temporary copy of the draft. A swap file that it keeps in another folder isn't
-  pointed out.
+- The editor works on a temporary copy of the draft, which stays if the editor leaves a swap file beside
+  it. A swap file that it keeps in another folder isn't pointed out.
 - A section starts at a line that begins with `## `, and runs to the next such line or to the
   sign-off. Its title has to match exactly, apart from spaces around it. Sections may be reordered,
   and others may be added.
@@ -75,6 +76,8 @@ None.
   the run ends with nothing queued. A draft that isn't UTF-8 is left alone, and stops the run.
 - Any file in the draft's folder with `.md` in its name is pointed out as left by an interrupted run,
   apart from those named after letter.md and backups that end in `~` or `.bak`.
+- The steps for recovery are for one of vim's swap files at a time, the newest first. Kate's get the
+  same message as other leftovers.
 - At a question, the end of input means no. Enter means no at `Queue it?`, and yes at the others.
 - `--queue` keeps the dispute open while its question waits, so other runs are refused, apart from
   `--check`. The queued date is that of the yes.

@@ -2,6 +2,7 @@
 import exec
 import file_details
 import io
+import system
 import user
 import ./disputes { Dispute }
 import ./letter
@@ -15,6 +16,9 @@ pub type Revision =
 
 // Holds the edited text, of which there may be no other copy.
 pub data NotSaved { text: Text, cause: io.Error }
+
+// A swap file holds only changes. Its editor reads the rest from the working copy, as it last was.
+pub data SwapFile { file: Path, working_copy: Path, is_vims: Bool, modified: system.FileTime }
 
 fn folder(dispute: Dispute) -> Path {
   // A Path's bytes have /./ before a name that comes from data. An id such as .. gives a path that
@@ -118,6 +122,32 @@ fn back_up(dispute: Dispute) -> Path {
   }
 }
 
+// Returns a copy of the draft, if there is a draft. It's only made if no earlier copy is the same.
+pub fn ensure_backup(dispute: Dispute) -> Path? {
+  claim if succeeds and result is none { io.exists(path(dispute)) returned false }
+  claim if succeeds and result is some(backup) {
+    file_details.copy_new(path(dispute), backup) returned _ or any io.read(file, _) returned draft {
+      file == path(dispute) and last io.read(backup, _) returned found and found == draft
+    }
+  }
+
+  claim never uses files except [files.read, back_up]
+
+  if not io.exists(path(dispute)) { return none }
+
+  draft = io.read(path(dispute))
+  for entry in io.list(folder(dispute)) {
+    is_backup =
+      entry.name.strip_prefix("letter.md.") is some(number) and number.to_u64() is not none
+    if is_backup and entry.stat.kind is :file and entry.stat.size == draft.size {
+      backup: Path = "{folder(dispute)}/{entry.name}"
+      if io.read(backup) == draft { return backup }
+    }
+  }
+
+  back_up(dispute)
+}
+
 // An editor that crashed or ran out of space may have left only a part of the letter.
 // The working copy is private, so renaming it would shut other clerks out of the draft.
 fn keep_working_copy(dispute: Dispute, working_copy: Path) -> Path? {
@@ -137,7 +167,10 @@ fn keep_working_copy(dispute: Dispute, working_copy: Path) -> Path? {
     io.sync(working_copy)
     backup = if io.exists(path(dispute)) { back_up(dispute) } else { none }
     io.save(path(dispute), io.read(working_copy))
-    io.remove(working_copy)
+    if not swap_files(dispute).any(swap => is_same(swap.working_copy, working_copy)) {
+      io.remove(working_copy)
+    }
+
     backup
   })
 }
@@ -164,10 +197,51 @@ pub fn leftovers(dispute: Dispute) -> List<Path> {
   found
 }
 
+// Returns the leftovers that are named as vim's .NAME.md.swp and Kate's .NAME.md.kate-swp are.
+pub fn swap_files(dispute: Dispute) -> List<SwapFile> {
+  var found = List<SwapFile>()
+  for entry in io.list(folder(dispute)) {
+    if entry.stat.kind is not :file or not is_leftover(entry.name) { continue }
+
+    (hidden_name, some(extension)) = entry.name.cut_last('.') else continue
+    name = hidden_name.strip_prefix(".") else continue
+    if name.ends_with(".md") and extension.contains("sw") {
+      found.push(SwapFile {
+        file: "{folder(dispute)}/{entry.name}",
+        working_copy: "{folder(dispute)}/{name}",
+        is_vims: extension.starts_with("sw"),
+        modified: entry.stat.modified,
+      })
+    }
+  }
+
+  found
+}
+
+fn is_same(one: Path, other: Path) -> Bool { one.display() == other.display() }
+
+// `user.any_editor` removes its working copy. This puts that back if the editor has left a swap
+// file. The `earlier` ones were made against other text.
+fn restore_working_copy(dispute: Dispute, earlier: [SwapFile], text: Str) {
+  claim before io.save_private(file, contents) {
+    contents == text.bytes and last io.exists(file) returned false
+  }
+
+  claim never uses files except [files.read, io.save_private]
+
+  as_cleanup(() => {
+    for swap in swap_files(dispute) {
+      is_new = not earlier.any(other => is_same(other.file, swap.file))
+      if is_new and not io.exists(swap.working_copy) { io.save_private(swap.working_copy, text) }
+    }
+  })
+}
+
 // Opens the text in the clerk's editor, and keeps whatever they saved as the draft, even if the
 // run is canceled meanwhile.
 pub fn revise(dispute: Dispute, text: Str) -> Revision {
-  claim user.any_editor.calls.size == 1
+  claim user.any_editor.calls.size <= 1
+  claim user.any_editor called or (fails and swap_files failed _)
   claim before user.any_editor(shown, place, _) { shown == text and place == folder(dispute) }
   claim before save(owner, _, written) {
     owner == dispute and user.any_editor(_, _, _) returned :saved(written)
@@ -215,12 +289,28 @@ pub fn revise(dispute: Dispute, text: Str) -> Revision {
     }
   }
 
-  claim never uses files except [user.any_editor, save, keep_working_copy]
+  claim never uses files except [
+    files.read,
+    user.any_editor,
+    save,
+    keep_working_copy,
+    restore_working_copy,
+  ]
 
+  earlier = swap_files(dispute)
   match user.any_editor(text, folder(dispute), ".md") {
-    :saved(written) => save(dispute, text, written)
+    :saved(written) => {
+      revision = save(dispute, text, written)
+
+      // A wrapper, such as a terminal window, can end normally though its editor crashed.
+      restore_working_copy(dispute, earlier, written)
+      revision
+    }
     :draft_left(working_copy, status) => :stopped(status, keep_working_copy(dispute, working_copy))
-    :failed(status) => :stopped(status, none)
+    :failed(status) => {
+      restore_working_copy(dispute, earlier, text)
+      :stopped(status, none)
+    }
     :no_editor => :no_editor
   }
 }

@@ -5,6 +5,7 @@ import cli
 import exec
 import io
 import printf
+import shlex
 import sockets
 import system
 import time
@@ -146,7 +147,13 @@ claim before drafts.load(_) { folders.check returned _ }
 claim before submissions.write(_, _) { not submissions.write called }
 
 // No other code changes files, so none can get a letter past the checks, or remove a draft.
-claim never uses files except [files.read, drafts.lock, drafts.revise, submissions.submit]
+claim never uses files except [
+  files.read,
+  drafts.lock,
+  drafts.ensure_backup,
+  drafts.revise,
+  submissions.submit,
+]
 
 // Drafts the rebuttal letter for a chargeback in your editor, checks it and queues it. Run it in
 // the folder that has disputes.csv and rules.json.
@@ -342,15 +349,47 @@ fn edit_until_queued(case: Case, first_draft: Str) {
   }
 }
 
+// vim writes straight to the draft, so that the working copy stays as the swap file needs it, and
+// the steps can be taken again. The working copy may hold saved text, so it's only put aside.
+fn explain_recovery(swap: drafts.SwapFile, draft: Path, backup: Path?) {
+  swap_file = shlex.quote(swap.file.display())
+  working_copy = shlex.quote(swap.working_copy.display())
+  save_and_quit = shlex.quote("wq! {draft.display().replace("%", `\%`)}")
+
+  say("To make the newest swap file's text the draft, answer no and run:")
+  if backup is some(file) and not io.exists(swap.working_copy) {
+    say("    cp {file} {working_copy}")
+  }
+
+  say("    vim -r {swap_file} -c {save_and_quit}")
+  if backup is some(file) { say("The draft as it is now has a copy in {file}.") }
+  say("Once you've seen that {draft} is whole, or if you don't need that text, run:")
+  say("    rm {swap_file}")
+  say("    mv {working_copy} {working_copy}.bak")
+  say("Then run this again, for any other file that's listed.")
+}
+
 // This asks first, because an editor would hide the message until the work had been done again.
 fn point_out_leftovers(case: Case) {
+  // The advice is to replace the draft, with text that may be older or cut short.
+  claim before say(_) { drafts.ensure_backup(case.dispute) returned _ }
+
   leftovers = drafts.leftovers(case.dispute)
   if leftovers.is_empty() { return }
 
+  backup = drafts.ensure_backup(case.dispute)
+  draft = drafts.path(case.dispute)
   say("An interrupted run left text that may be newer than the draft:")
   for file in leftovers { say("  - {file}") }
-  say("To work from it, move it to {drafts.path(case.dispute)}. If you don't need it, delete it.")
-  say("A swap file has to be recovered by its editor first, as in: vim -r FILE")
+
+  recoverable = drafts.swap_files(case.dispute).filter(swap => swap.is_vims)
+  if recoverable.max_by(swap => swap.modified) is some(newest) {
+    explain_recovery(newest, draft, backup)
+  } else {
+    say("To work from it, move it to {draft}. If you don't need it, delete it.")
+    say("A swap file has to be recovered by its editor first, as in: vim -r FILE")
+  }
+
   ask_to_go_on(case, "Go on without it?")
 }
 
@@ -440,15 +479,16 @@ fn run(options: Options) -> u8 {
   claim if not options.check { (result == 0) == (submissions.write returned _) }
   claim if options.check { (result == 0) == (submissions.review returned :ready(_)) }
 
-  // A check calls none of the three functions that may change files, and asks nothing.
+  // A check calls none of the four functions that may change files, and asks nothing.
   claim if options.check {
     drafts.lock never called
+      and drafts.ensure_backup never called
       and drafts.revise never called
       and submissions.submit never called
       and confirm never called
   }
 
-  // Of those three, --queue leaves out the one that opens the editor and saves drafts.
+  // Of those four, --queue leaves out the one that opens the editor and saves drafts.
   claim if options.queue { drafts.revise never called and user.any_editor never called }
 
   // Text that couldn't be saved is printed, since that may be its only copy.

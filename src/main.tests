@@ -1677,3 +1677,30 @@ test "whatever is pointed out, putting it in the draft's place costs no saved te
     if earlier_copy is some(text) { expect read_file("{draft_file}.1") == text }
   })
 }
+
+test "the steps are for vim's newest swap file, and are safe to paste" with scenarios {
+  at_desk(() => {
+    write_file(draft_file, good)
+    write_file("drafts/D1/.a.md.swp", "Typed last week")
+    wait(1m)
+    write_file("drafts/D1/.b $x.md.swo", "Typed today")
+    wait(1m)
+    write_file("drafts/D1/.c.md.kate-swp", "Typed in Kate")
+    expect queue("n\n").stdout
+      == """
+        An interrupted run left text that may be newer than the draft:
+          - drafts/D1/.a.md.swp
+          - drafts/D1/.b $x.md.swo
+          - drafts/D1/.c.md.kate-swp
+        To make the newest swap file's text the draft, answer no and run:
+            cp drafts/D1/letter.md.1 'drafts/D1/b $x.md'
+            vim -r 'drafts/D1/.b $x.md.swo' -c 'wq! drafts/D1/letter.md'
+        The draft as it is now has a copy in drafts/D1/letter.md.1.
+        Once you've seen that drafts/D1/letter.md is whole, or if you don't need that text, run:
+            rm 'drafts/D1/.b $x.md.swo'
+            mv 'drafts/D1/b $x.md' 'drafts/D1/b $x.md'.bak
+        Then run this again, for any other file that's listed.
+        """
+        + "\nGo on without it? [Y/n] "
+  })
+}

@@ -59,7 +59,7 @@ for name in .%s.swp .%s.swo %s.save %s.save.1 '#%s#' .%s.kate-swp %s.rescued; do
   rescued=$(grep -rl unsaved drafts)
   expect_exit 1 env EDITOR=true "$PROGRAM" CB/1 < /dev/null
   expect_text out "  - $rescued"
-  rm "$rescued"
+  rm -f "$rescued" drafts/CB%2F1/tmp-*.md
 done
 
 # The backups that editors leave after an ordinary save aren't, nor are the clerk's other files.
