@@ -1704,3 +1704,25 @@ test "the steps are for vim's newest swap file, and are safe to paste" with scen
         + "\nGo on without it? [Y/n] "
   })
 }
+
+test "unused columns may share a name, and the others may not" with scenarios {
+  at_desk(() => {
+    write_file(draft_file, good)
+    write_file(
+      "disputes.csv",
+      "id,network,reason_code,opened,note,note,amount, Amount\n"
+        + "D1,red,13.1,2027-01-01,a,b,59.90,599.00\n",
+    )
+    expect check() == bad_setup("disputes.csv: two columns have the same name, on line 1")
+
+    write_file(
+      "disputes.csv",
+      each(
+        "id,network,reason_code,opened,note,note\nD1,red,13.1,2027-01-01,a,b\n",
+        "id,network,reason_code,opened,note,Note\nD1,red,13.1,2027-01-01,a,b\n",
+        "note,id,Note,network,reason_code,note,opened\na,D1,b,red,13.1,c,2027-01-01\n",
+      ),
+    )
+    expect queue("y\n").exit_code == 0 and queued_letter() == good
+  })
+}
