@@ -92,3 +92,59 @@ test "a dispute is found just if no other row would share its files on a disk th
     expect find("{header}\n{rows}", wanted.id) fails LookupError(_)
   }
 }
+
+const used_columns = [
+  "id", "network", "reason_code", "opened", "order", "order_date", "customer", "amount", "items",
+  "shipped_to", "tracking",
+]
+
+// Each is spelled as it is in the file.
+table Unused | name: Str {
+  note       | "note"
+  capital    | "Note"
+  padded     | " note\t"
+  quoted     | `"note"`
+  two_lines  | "\"our\r\nnote\""
+  comma      | `"id,id"`
+  near_miss  | "amounts"
+  nameless   | ""
+  blank      | " "
+}
+
+data Extra { column: Unused, position: u8 }
+
+// Returns a list of one dispute, with every used column and these others.
+fn list_with(extras: [Extra], opened: Str = "2027-01-05") -> Text {
+  var columns = used_columns.map(name => ("{name}", "the {name}"))
+  columns[3].1 = opened
+  for extra in extras {
+    columns.insert(extra.position % (columns.size + 1), (extra.column.name, "unused"))
+  }
+
+  "{columns.map(column => column.0).join(",")}\n{columns.map(column => column.1).join(",")}\n"
+}
+
+test "unused columns change nothing, whatever their names and places" (extras: List<Extra>) {
+  start = each("", "\u{feff}", "\n\n")
+  expect find("{start}{list_with(extras)}", "the id") == find(list_with([]), "the id")
+
+  // A mistake is still reported on its own line.
+  mistaken = "{start}{list_with(extras, "never")}"
+  last_line = mistaken.count("\n")
+  expect find(mistaken, "the id") fails csv.RecordError { column: "opened", line: last_line, .. }
+  expect find("{start}{list_with(extras)}short,row\n", "the id") fails csv.ParseError {
+    kind: :wrong_cell_count,
+    line: last_line + 1,
+  }
+}
+
+test "no used column may be repeated, in any spelling" {
+  name = each(used_columns)
+  again = each(name, name.upper_ascii(), " {name}\t", "\"{name}\"")
+  others = each(",a,b", ",note,note")
+  [names, cells] = list_with([]).lines() else panic("the list has one dispute")
+  expect find("{again},{names}{others}\nx,{cells},y,z\n", "the id") fails csv.ParseError {
+    kind: :duplicate_column,
+    ..,
+  }
+}
