@@ -45,6 +45,36 @@ pub LookupError is Shown {
   }
 }
 
+fn column_name(heading: Str) -> Text { heading.trim().lower_ascii() }
+
+// The reader refuses a repeated name, unless it's empty. So if unused columns share a name, this
+// returns the list with those names blanked.
+fn without_repeated_names(source: Str) -> Text? {
+  var header = csv.reader(source, ',')
+  if not header.next() { return none }
+
+  var counts = Map<Text, Int>()
+  for heading in header.row { counts.increment(column_name(heading)) }
+
+  used = csv.column_names<Dispute>()
+  var repeated = List<Size>()
+  for at, heading in header.row {
+    name = column_name(heading)
+    if not heading.is_empty() and not used.has(name) and counts.get(name) != 1 { repeated.push(at) }
+  }
+
+  // The first keeps the line breaks of them all, so that mistakes are reported on the right lines.
+  first = try repeated.first()
+  line_breaks = "\n".repeat(repeated.sum(at => header.row[at].count("\n")))
+  changes = repeated.map(at => {
+    csv.Change.set(header.row_number, at, if at == first { line_breaks } else { "" })
+  })
+
+  csv.with_changes(source, csv.Writer.for_programs(','), changes) catch csv.MissingRow(_) {
+    panic("the header was just read")
+  }
+}
+
 // Only the dispute's own row is converted, so a bad date in another doesn't make this one late.
 pub fn find(source: Str, id: Str) -> Dispute {
   claim if succeeds { result.id == id }
@@ -64,8 +94,9 @@ pub fn find(source: Str, id: Str) -> Dispute {
     trim_cells: true,
   }
 
-  var rows = csv.named_reader(source, ',')
-  rows.rename_columns(name => name.trim().lower_ascii())
+  renamed = without_repeated_names(source)
+  var rows = csv.named_reader(renamed else source, ',')
+  rows.rename_columns(column_name)
   var found: Dispute? = none, look_alike: Text? = none
   while rows.next() {
     row_id = rows.get("id") else fail LookupError.no_id_column
