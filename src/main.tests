@@ -1726,3 +1726,40 @@ test "unused columns may share a name, and the others may not" with scenarios {
     expect queue("y\n").exit_code == 0 and queued_letter() == good
   })
 }
+
+const deadline_passed = "the response deadline was 2027-01-31"
+
+test "a letter that became late during the edit has its problems listed, and isn't reopened"
+    with scenarios {
+  (written, problems) = each(
+    (good, refusal([deadline_passed])),
+    (partial, refusal([`the section "## Delivery" is empty`, deadline_passed])),
+  )
+  at_desk(() => {
+    set_clock("2027-01-31T23:59:00Z")
+    Clerk.will([Visit { saves: written, lasts: 2m }])
+    expect run_command("D1", input: "y\n")
+      == CommandResult { exit_code: 1, stdout: problems, stderr: was_declined }
+    expect Clerk.shown.size == 1 and read_file(draft_file) == written
+  })
+}
+
+test "the editor doesn't open after midnight has passed at `Go on without it?`" with scenarios {
+  at_desk(() => {
+    set_clock("2027-01-31T23:59:00Z")
+    process = start_and_pause(:at_go_on)
+    wait(2m)
+    expect say_yes(process)
+      == CommandResult { exit_code: 1, stderr: "rebuttal: {deadline_passed}; {kept}" }
+    expect Clerk.shown.is_empty()
+  })
+}
+
+test "the editor doesn't reopen on a dispute that was answered elsewhere" with scenarios {
+  at_desk(() => {
+    process = start_and_pause(:at_reopen)
+    write_file(answered_file, "theirs")
+    expect say_yes(process) == CommandResult { exit_code: 1, stderr: is_answered_already }
+    expect Clerk.shown.size == 1 and read_file(draft_file) == partial
+  })
+}
