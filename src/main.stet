@@ -113,10 +113,21 @@ claim before submissions.submit(case, _) {
 // In the other order, a letter could be copied and sent between the two looks.
 claim before submissions.is_answered(case) { submissions.is_queued(case) returned false }
 
-claim before drafts.revise(_, _) {
-  last load_case returned case
+spec fn was_found_open(case: Case) -> Bool {
+  folders.check returned _
     and last submissions.is_queued(case) returned false
     and submissions.is_answered(case) returned false
+    and last submissions.today returned day
+    and checks.is_in_time(case, day)
+}
+
+// No edit can help a dispute that's late or answered, so the editor only opens after a look that
+// came after every earlier edit and question.
+claim before drafts.revise(_, _) {
+  last load_case returned case
+    and was_found_open(case)
+    and (after confirm returned _ { was_found_open(case) })
+    and after drafts.revise returned _ { was_found_open(case) }
 }
 
 // A letter is only queued if answered/ was found to have none for its dispute after the editor

@@ -1505,7 +1505,7 @@ test "no run starts while one of the four folders can't be looked in, late or no
 type Pause = in_editor | at_queue_it | at_reopen | at_go_on
 
 // Returns once a run is waiting there. If it went on, it would queue the letter.
-fn start_and_pause(pause: Pause) -> scenarios.HostProcess {
+fn start_and_pause(pause: Pause, command: Str = "D1") -> scenarios.HostProcess {
   write_file(draft_file, good)
   match pause {
     :in_editor => return start_editing(good)
@@ -1514,7 +1514,7 @@ fn start_and_pause(pause: Pause) -> scenarios.HostProcess {
     :at_go_on => write_file("drafts/D1/left.md", "Newer words\n")
   }
 
-  process = start_command("D1")
+  process = start_command(command)
   wait(10s)
   expect process.stdout().ends_with("? [Y/n] ")
   process
@@ -1761,5 +1761,27 @@ test "the editor doesn't reopen on a dispute that was answered elsewhere" with s
     write_file(answered_file, "theirs")
     expect say_yes(process) == CommandResult { exit_code: 1, stderr: is_answered_already }
     expect Clerk.shown.size == 1 and read_file(draft_file) == partial
+  })
+}
+
+test "a yes to going on gets the refusal that a new run would" with scenarios {
+  (pause, command) = each((Pause.at_reopen, "D1"), (:at_go_on, "D1"), (:at_go_on, "--queue D1"))
+  (is_late, is_queued, is_answered) = (each(false, true), each(false, true), each(false, true))
+  at_desk(() => {
+    process = start_and_pause(pause, command)
+    draft = read_file(draft_file)
+    visits = Clerk.shown.size
+    set_clock(if is_late { "2027-02-01T00:00:00Z" } else { "2027-01-31T23:50:00Z" })
+    if is_queued { write_file(queue_file, "theirs") }
+    if is_answered { write_file(answered_file, "theirs") }
+
+    if is_late or is_queued or is_answered {
+      attempt = say_yes(process)
+      expect attempt.exit_code == 1 and attempt == run_command(command)
+      expect Clerk.shown.size == visits and read_file(draft_file) == draft
+    } else {
+      process.type_text("y\ny\n")
+      expect process.wait_for_exit(1m) == 0 and queued_letter() == good
+    }
   })
 }
