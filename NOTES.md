@@ -23,6 +23,7 @@ None.
 13. `--queue` never opens an editor or changes my draft.
 14. Nothing is queued while answered/, queue/, exhibits/ or drafts/ is there but can't be looked in.
 15. Following the program's own advice never costs me text that I had saved.
+16. The editor never opens without a fresh look that finds the dispute in time and unanswered.
 
 ## Other rules
 - Today's date is the clerk's machine's, in its own zone or the one in `TZ`. The opening date is day 0,
@@ -56,11 +57,11 @@ None.
 - Bytes from the editor that aren't UTF-8 become U+FFFD (�). A letter with that character is refused,
   wherever it came from, and the draft that it replaces is copied first. So a title in rules.json can't
   have one.
-- The editor isn't opened for a dispute that's already late or open in another run.
+- The editor isn't opened for a dispute that's open in another run.
 - The draft stays after the letter is queued.
 - answered/ is looked at again just before the letter is queued, so an answer from another machine
   during the edit, or while `Queue it?` waits, ends the run with exit 1. If it's only in queue/ by
-  then, or if either folder can't be looked in, the exit code is 3.
+  then, the exit code is 3.
 - The four folders are also looked at when the editor closes normally, and after a yes to any question.
   One that doesn't lead to a folder is reported ahead of a late, queued or answered dispute, and in place
   of the letter's problems.

@@ -323,17 +323,17 @@ fn edit_letter(case: Case, text: Str) -> Text {
   }
 }
 
-// Returns whether the letter was queued. If it wasn't, its problems have been listed.
-fn hand_in(case: Case, text: Str, approved: [Exhibit]? = none) -> Bool {
+// Returns none if the letter was queued, or else its problems, which have been listed.
+fn hand_in(case: Case, text: Str, approved: [Exhibit]? = none) -> List<Problem>? {
   match submissions.submit(case, text, approved) {
     :queued(submission, copy_error) => {
       if copy_error is some(cause) { warn_of_no_copy(case, cause) }
       show_contents("Queued {submissions.path(case)}", case, submission)
-      true
+      none
     }
     :refused(problems) => {
       list_problems(problems)
-      false
+      problems
     }
     :exhibits_changed => fail changed_since_listed(case, "an exhibit")
     :already_answered => {
@@ -354,8 +354,11 @@ fn edit_until_queued(case: Case, first_draft: Str) {
     invariant not (submissions.write returned _) and drafts.save never failed
 
     text = edit_letter(case, text)
-    if hand_in(case, text) { return }
+    problems = hand_in(case, text) else return
+    if problems.any(problem => problem is :late(_)) { fail not_queued(case, "nothing was queued") }
+
     ask_to_go_on(case, "Reopen the draft?")
+    stop_if_closed(case)
     text = drafts.load(case.dispute) else text
   }
 }
@@ -402,6 +405,7 @@ fn point_out_leftovers(case: Case) {
   }
 
   ask_to_go_on(case, "Go on without it?")
+  stop_if_closed(case)
 }
 
 fn stop_if_closed(case: Case) {
@@ -477,7 +481,7 @@ fn queue_draft(case: Case) -> Bool {
   listed = check_draft(case) else return false
   ask_to_go_on(case, "Queue it?", enter_means_yes: false)
   if drafts.load(case.dispute) != listed.letter { fail changed_since_listed(case, "the draft") }
-  hand_in(case, listed.letter, listed.exhibits)
+  hand_in(case, listed.letter, listed.exhibits) is none
 }
 
 fn report(exit_code: u8, message: Str) -> u8 {
