@@ -803,11 +803,20 @@ test "mistakes in other rows don't stop a dispute, and its id has to match exact
   })
 }
 
-test "an id that names another folder is refused before the editor opens" with scenarios {
+test "an id that names another folder is a mistake in the list, and creates nothing"
+    with scenarios {
   id = each(".", "..")
+  option = each("", "--check", "--queue")
   at_desk(() => {
-    write_file("disputes.csv", "id,network,reason_code,opened\n{id},red,13.1,2027-01-01")
-    expect run_command(id).exit_code == 3 and Clerk.shown.is_empty()
+    rows = [".", "..", "..."].map(listed => "{listed},red,13.1,2027-01-01\n")
+    write_file("disputes.csv", "id,network,reason_code,opened\n{rows.join("")}")
+    write_file("drafts/.../letter.md", good)
+
+    changes = changes_tried()
+    expect run_command("{option} {id}", input: "y\n")
+      == bad_setup("disputes.csv has an id that can't be used: \"{id}\"")
+    expect changes_tried() == changes and Clerk.shown.is_empty()
+    expect check("...") == CommandResult { stdout: good_is_ready }
   })
 }
 
