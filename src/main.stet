@@ -190,6 +190,10 @@ fn load_case(id: Str) -> Case {
       and result.dispute == dispute
   }
 
+  // An id that can't name a folder is a mistake in the list, and mustn't be left for the disk to
+  // refuse.
+  claim if succeeds { drafts.path(result.dispute).is_valid() }
+
   // The rules are those of the dispute's own network and reason code.
   claim if succeeds {
     last io.read(rules_file, _) returned source

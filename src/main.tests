@@ -820,6 +820,26 @@ test "an id that names another folder is a mistake in the list, and creates noth
   })
 }
 
+table IdPart | text: Str {
+  dot        | "."
+  slash      | "/"
+  backslash  | `\`
+  escape     | "%2E"
+  letter     | "a"
+}
+
+type IdParts = List<IdPart> where it.size <= 4
+
+test "a listed id either works or is called a mistake, and never a disk fault" (parts: IdParts)
+    with scenarios {
+  id = parts.map(part => part.text).join("")
+  at_desk(() => {
+    write_file("disputes.csv", "id,network,reason_code,opened\n{id},red,13.1,2027-01-01")
+    Clerk.will([Visit { saves: good }])
+    expect run_command("'{id}'").exit_code == if id is "" | "." | ".." { 2 } else { 0 }
+  })
+}
+
 const good_is_ready = "Ready (45 of 200 bytes), with:\n  - Receipt\n  - Delivery\n"
 
 fn changes_tried() -> Int {
