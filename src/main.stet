@@ -204,6 +204,10 @@ fn load_case(id: Str) -> Case {
   dispute_rows = io.read_text(disputes_file) catch e { fail Stop.bad_setup(e.unquoted()) }
   dispute = disputes.find(dispute_rows, id) catch e { fail Stop.bad_setup("disputes.csv: {e}") }
 
+  if not drafts.path(dispute).is_valid() {
+    fail Stop.bad_setup("disputes.csv has an id that can't be used: \"{id}\"")
+  }
+
   // A mistyped year would remove the deadline. A network's calendar may be a day ahead of ours.
   if time.days_between(submissions.today(), dispute.opened) > 1 {
     mistake = "dispute {id} has the opening date {dispute.opened}, which is after tomorrow"
