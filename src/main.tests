@@ -167,12 +167,7 @@ test "deleting both files lets the clerk answer again" with scenarios {
 test "a letter whose copy can't be saved stays queued, with a warning" with scenarios {
   at_desk(() => {
     write_file("answered/D2.json", "earlier")
-    main_host().edit_disk(disk => {
-      with Fs, Disk, FileInfo, FileControl = edit disk {
-        file_details.chmod("answered", 0o555) catch e { panic("{e}") }
-      }
-    })
-
+    set_mode("answered", 0o555)
     Clerk.will([Visit { saves: good }])
     expect run_command("D1") == CommandResult {
       stdout: "Queued queue/D1.json (45 of 200 bytes), with:\n  - Receipt\n  - Delivery\n",
@@ -1436,7 +1431,15 @@ test "whatever fails, --queue leaves the draft alone and queues nothing without 
   })
 }
 
-// These two act on the machine's disk as another program would.
+// These three act on the machine's disk as another program would.
+fn set_mode(place: Path, mode: Int) {
+  main_host().edit_disk(disk => {
+    with Fs, Disk, FileInfo, FileControl = edit disk {
+      file_details.chmod(place, mode) catch e { panic("{e}") }
+    }
+  })
+}
+
 fn make_link(target: Path, at: Path) {
   main_host().edit_disk(disk => {
     with Fs, Disk, FileInfo, FileControl = edit disk {
@@ -1564,6 +1567,32 @@ test "a folder that goes away while the run waits ends it, and the text is kept"
     expect queued_letter() is none and Clerk.shown.size == visits
     expect read_file(if "{folder}" == "drafts" { "aside/D1/letter.md" } else { draft_file })
       == draft
+  })
+}
+
+test "nothing is queued once the clerk has lost access to one of the four folders" with scenarios {
+  folder = each(desk_folders)
+  pause = each(Pause.all)
+  at_desk(() => {
+    write_file("{folder}/.keep", "")
+    process = start_and_pause(pause)
+    set_mode(folder, 0)
+    process.type_text("y\n")
+    expect process.wait_for_exit(2h) == 3 and queued_letter() is none
+  })
+}
+
+test "text that was saved before drafts/ went away is pointed out when it's back" with scenarios {
+  at_desk(() => {
+    write_file("share/D1/letter.md", partial)
+    make_link("share", "drafts")
+    process = start_editing(good)
+    move("share", "away")
+    expect process.wait_for_exit(2h) == 3 and queued_letter() is none
+
+    move("away", "share")
+    leftover = run_command("D1", input: "n\n").stdout.lines()[1].trim_prefix("  - drafts/")
+    expect read_file("share/{leftover}") == good
   })
 }
 
