@@ -1,29 +1,24 @@
 # Notes
 
-## Open questions
-None.
-
 ## Rules that must always hold
-1. A queued letter has every section that its reason code requires, and none of those is empty.
+1. A queued letter has every section that its reason code requires, and none of those is empty. Nothing
+   from a `Sincerely,` line to the next heading ever counts as a section's evidence.
 2. A queued letter and its exhibits together never exceed the network's limit in bytes.
 3. Nothing is queued after the response deadline, even if it passed while the editor was open or a
    question waited.
-4. What I wrote is never thrown away, whether or not the letter passes.
-5. A letter that passes is queued just as I wrote it, with a true record of its sections.
-6. A letter in the queue is never replaced or doubled, even if two clerks answer the same dispute.
-7. Nothing from a `Sincerely,` line to the next heading ever counts as a section's evidence. An exhibit
-   that's cited there is sent, but no section holds that citation.
-8. A dispute is never queued while its file is in queue/ or answered/.
-9. The program never puts a letter in answered/ that didn't reach the queue.
-10. A queued letter carries exactly the exhibits that it cites, all from its own dispute's folder, with
-    the very bytes that were checked.
-11. The program never changes an exhibit, and checking creates or changes no file.
-12. `--queue` queues nothing without my yes to `Queue it?`, and then only the letter and the exhibits
-    that it listed.
-13. `--queue` never opens an editor or changes my draft.
-14. Nothing is queued while answered/, queue/, exhibits/ or drafts/ is there but can't be looked in.
-15. Following the program's own advice never costs me text that I had saved.
-16. The editor never opens without a fresh look that finds the dispute in time and unanswered.
+4. What I wrote is never thrown away, whether or not the letter passes, and following the program's own
+   advice never costs me text that I had saved.
+5. A letter that passes is queued just as I wrote it, with a true record of its sections. It carries
+   exactly the exhibits that it cites, all from its own dispute's folder, with the very bytes that were
+   checked.
+6. A dispute is never queued while its file is in queue/ or answered/, so a letter is never replaced or
+   doubled, even if two clerks answer the same dispute.
+7. The program never puts a letter in answered/ that didn't reach the queue.
+8. The program never changes an exhibit, and checking creates or changes no file.
+9. `--queue` never opens an editor or changes my draft. It queues nothing without my yes to `Queue it?`,
+   and then only the letter and the exhibits that it listed.
+10. Nothing is queued while answered/, queue/, exhibits/ or drafts/ is there but can't be looked in.
+11. The editor never opens without a fresh look that finds the dispute in time and unanswered.
 
 ## Other rules
 - Today's date is the clerk's machine's, in its own zone or the one in `TZ`. The opening date is day 0,
@@ -40,6 +35,7 @@ None.
 - Any visible character in a section is a body, even a subheading. Whitespace and invisible
   characters aren't, and nor is a line that begins with `Exhibit:`. A required section that appears
   twice needs a body both times, but a citation in only one place.
+- An exhibit that's cited below a sign-off is sent, but no section holds that citation.
 - The size is that of the letter as saved, in UTF-8, plus each cited exhibit's own bytes, once. The
   record and base64 don't count. Nothing is stripped from the letter.
 - Problems are listed in this order: missing and empty sections, sections that cite no exhibit, missing
