@@ -79,3 +79,10 @@
 - `--queue` keeps the dispute open while its question waits, so other runs are refused, apart from
   `--check`. The queued date is that of the yes.
 - In file names, an id is percent-encoded, so CB/1 is queued as queue/CB%2F1.json.
+- The details at the top of a letter aren't compared with the dispute, so a stale amount passes.
+- Markdown comments and code blocks aren't special, so a heading or a body in one counts.
+- An exhibit that's still being copied is sent as it stands.
+- A cited name has to match byte for byte, so ç differs from c with a combining cedilla. A name with a
+  character such as U+10FE80 can't be cited.
+- A swap file of letter.md itself isn't pointed out.
+- If a wrapper exits 0 after the editor crashes, a passing draft is queued without the unsaved text.
