@@ -549,7 +549,7 @@ fn run(options: Options) -> u8 {
   0
 }
 
-fn main() -> u8 {
+pub fn main() -> u8 {
   options = cli.read<Options>("rebuttal") catch e { return cli.report(e) }
 
   // If the terminal is closed, what the clerk has saved in the editor still has to be kept.

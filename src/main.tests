@@ -1,108 +1,20 @@
 // These tests run the real main on a simulated machine, whose editor follows a script.
-import file_details
 import json
-import settings
 import sim
-import tasks
 import time
 import server/scenarios {
-  CommandResult, checkpoint, move_clock, read_file, remove_file, run_command, check_concurrent,
-  power_loss, set_disk_fault, start_command, wait, main_host, write_file,
+  CommandResult, check_concurrent, main_host, move_clock, power_loss, read_file, remove_file,
+  run_command, set_disk_fault, start_command, wait, write_file,
 }
-
-const rules_json = `
-  {"networks": {"red": {"max_bytes": 200, "reasons": {
-    "13.1": {"title": "Not received", "response_days": 30, "sections": ["Receipt", "Delivery"]}}}}}
-  `
-const disputes_csv = """
-  id,network,reason_code,opened,customer
-  D1,red,13.1,2027-01-01,Ann Lee
-  D2,red,13.1,2027-01-01,
-  D3,red,99,2027-01-01,
-  """
-
-const good = "## Receipt\nAttached.\n## Delivery\nSigned for.\n"
-const partial = "## Receipt\nAttached.\n## Delivery\n"
-const draft_file = "drafts/D1/letter.md"
-const queue_file = "queue/D1.json"
-const answered_file = "answered/D1.json"
-const is_queued_already = "rebuttal: dispute D1 is already queued, in {queue_file}\n"
-const is_answered_already = "rebuttal: dispute D1 is already answered, in {answered_file}\n"
-const kept = "the draft is kept in {draft_file}\n"
-const delivery_is_empty = "The letter can't be queued:\n  - the section \"## Delivery\" is empty\n"
-const offer = "Reopen the draft? [Y/n] "
-
-// One visit to the editor, which saves, stays open for a while and exits.
-data Visit {
-  saves: Text? = none,
-  saves_bytes: List<u8>? = none,
-  swap_extension: Text? = none,  // If it has one, the editor leaves a swap file behind.
-  lasts: Duration = 0s,
-  exit_code: u8 = 0,
-}
-
-port Clerk {
-  will(take visits: List<Visit>)
-  visit(shown: Str) -> Visit
-}
-
-// Makes the planned visits in order, and then keeps repeating the last.
-shared type FakeClerk { planned: List<Visit> = [Visit {}], shown: List<Text> = [] }
-
-FakeClerk is Clerk {
-  fn will(edit self, take visits: List<Visit>) { @planned = visits }
-
-  fn visit(edit self, shown: Str) -> Visit {
-    @shown.push(shown)
-    if @planned.size > 1 { @planned.remove(0) } else { @planned[0] }
-  }
+import ./scenes/desk {
+  Clerk, FakeClerk, Pause, Visit, answered_file, at_desk, bad_setup, changes_tried, check, citing,
+  deadline_passed, delivery_is_empty, disputes_csv, draft_file, good, good_is_ready,
+  is_answered_already, is_queued_already, kept, last_look, last_operation, make_link, move, offer,
+  partial, queue, queue_file, queued_exhibits, queued_letter, refusal, refused, rules_json, say_yes,
+  set_clock, set_mode, slip_file, start_and_pause, start_editing, start_queuing, was_declined,
 }
 
 with Clerk = FakeClerk {}
-
-fn play_visit() -> u8 {
-  file = settings.path("APP_FILE") else panic("the editor is given a file")
-  visit = Clerk.visit(io.read_text(file))
-  if visit.saves is some(text) { io.save(file, text) }
-  if visit.saves_bytes is some(contents) { io.save(file, contents) }
-  if visit.swap_extension is some(extension) {
-    // Like a real one, this swap file is only of use with the file as it is now.
-    name = file.display().trim_prefix("drafts/D1/")
-    io.save("drafts/D1/.{name}.{extension}", io.read(file))
-  }
-
-  _ = tasks.sleep(visit.lasts)
-  visit.exit_code
-}
-
-fn fake_editor(_name: Str) -> u8 {
-  play_visit() catch _ { 1 }
-}
-
-fn set_clock(timestamp: Str) {
-  moment = time.parse(timestamp) else panic("that's a timestamp")
-  move_clock(moment - Moment.from_ms(checkpoint().at))
-}
-
-fn at_desk(variables: [Str] = ["EDITOR=ed"], scene: fn()) {
-  files: [(Str, [u8])] = [("rules.json", rules_json), ("disputes.csv", disputes_csv)]
-  scenarios.run(
-    main,
-    autostart: false,
-    settings: variables,
-    files: files,
-    other_programs: fake_editor,
-    () => {
-      set_clock("2027-01-07T12:00:00Z")
-      scene()
-    },
-  )
-}
-
-fn queued_letter(file: Str = queue_file) -> Text? {
-  submission = json.decode<submissions.Submission>(try read_file(file))
-  submission.letter
-}
 
 test "a letter that passes is queued" with scenarios {
   at_desk(() => {
@@ -378,14 +290,6 @@ test "whatever else fails, a failed editor doesn't cost the earlier draft" with 
   })
 }
 
-// Returns once the clerk has saved this text, in an editor that stays open for an hour.
-fn start_editing(text: Str) -> scenarios.HostProcess {
-  Clerk.will([Visit { saves: text, lasts: 1h }, Visit {}])
-  process = start_command("D1")
-  wait(10s)
-  process
-}
-
 test "a change to the draft while the editor is open is kept, and nothing is queued"
     with scenarios {
   at_desk(() => {
@@ -520,8 +424,6 @@ test "a dispute that was answered while the editor was open isn't queued" with s
     expect read_file(answered_file) == "theirs" and read_file(draft_file) == good
   })
 }
-
-const last_operation = 120
 
 test "whenever a signal comes or the sender takes the letter, it has its copy" with scenarios {
   operation = each(1..=last_operation)
@@ -699,10 +601,6 @@ fn files_of(listed: Listed) -> Files {
   Files { draft, queued: submission.letter, queued_on: submission.queued_on, answered }
 }
 
-fn bad_setup(message: Str) -> CommandResult {
-  CommandResult { exit_code: 2, stderr: "rebuttal: {message}\n" }
-}
-
 test "a run that can't start says why" with scenarios {
   at_desk([], () => {
     expect run_command("D1") == bad_setup("set VISUAL or EDITOR to your editor's command")
@@ -835,23 +733,6 @@ test "a listed id either works or is called a mistake, and never a disk fault" (
   })
 }
 
-const good_is_ready = "Ready (45 of 200 bytes), with:\n  - Receipt\n  - Delivery\n"
-
-fn changes_tried() -> Int {
-  var changes = 0
-  main_host().edit_disk(disk => { changes = disk.changes_tried })
-  changes
-}
-
-// Runs `--check`, which mustn't touch the disk, open the editor or take the answer that's typed.
-fn check(id: Str = "D1") -> CommandResult {
-  changes = changes_tried()
-  visits = Clerk.shown.size
-  checked = run_command("--check {id}", input: "y\n")
-  expect changes_tried() == changes and Clerk.shown.size == visits
-  checked
-}
-
 test "a check says where the kept draft stands, and needs no editor" with scenarios {
   at_desk([], () => {
     expect check() == CommandResult { exit_code: 1, stderr: "rebuttal: dispute D1 has no draft\n" }
@@ -893,18 +774,6 @@ test "a check works while another run has the dispute open, and doesn't disturb 
     expect check() == CommandResult { exit_code: 1, stdout: delivery_is_empty }
     expect process.wait_for_exit(2h) == 0 and queued_letter() == good
   })
-}
-
-const slip_file = "exhibits/D1/slip.pdf"
-const citing = "{good}Exhibit: slip.pdf\n"
-
-fn queued_exhibits() -> List<(Text, List<u8>)>? {
-  submission = json.decode<submissions.Submission>(try read_file(queue_file))
-  submission.exhibits.map(exhibit => (exhibit.name, exhibit.contents))
-}
-
-fn refusal(problems: [Str]) -> Text {
-  "The letter can't be queued:\n" + problems.map(problem => "  - {problem}\n").join("")
 }
 
 test "a letter is queued with the exhibits that it cites, and so is its copy" with scenarios {
@@ -985,10 +854,6 @@ fn check_under(
   if draft is some(text) { write_file("drafts/{id.percent_encode()}/letter.md", text) }
   for (name, contents) in files { write_file("exhibits/{name}", contents) }
   check(id)
-}
-
-fn refused(problems: [Str]) -> CommandResult {
-  CommandResult { exit_code: 1, stdout: refusal(problems) }
 }
 
 const three_titles =
@@ -1144,19 +1009,6 @@ test "whatever fails, a letter is never queued without its exhibit" with scenari
   })
 }
 
-const last_look = "Queue it? [y/N] "
-const was_declined = "rebuttal: nothing was queued; {kept}"
-
-// Runs `--queue`, which mustn't open the editor or change the draft.
-fn queue(input: Str, id: Str = "D1") -> CommandResult {
-  file = "drafts/{id.percent_encode()}/letter.md"
-  draft = scenarios.read_file_bytes(file)
-  visits = Clerk.shown.size
-  attempt = run_command("--queue {id}", input: input)
-  expect scenarios.read_file_bytes(file) == draft and Clerk.shown.size == visits
-  attempt
-}
-
 const signed_draft = "## Order confirmation\nThe order was confirmed by email.\n\n"
   + "## Proof of delivery\nAnn signed for it.\nExhibit: slip.txt\n\nSincerely,\nThe shop\n"
 
@@ -1287,22 +1139,6 @@ test "--check and --queue can't be given together" with scenarios {
   })
 }
 
-// Returns once `Queue it?` is waiting for its reply.
-fn start_queuing() -> scenarios.HostProcess {
-  process = start_command("--queue D1")
-  wait(10s)
-  expect process.stdout().ends_with(last_look)
-  process
-}
-
-// Returns the exit code and whatever is printed after the question.
-fn say_yes(process: scenarios.HostProcess) -> CommandResult {
-  asked = process.stdout()
-  process.type_text("y\n")
-  exit_code = process.wait_for_exit(1m) else panic("the run ends")
-  CommandResult { exit_code, stdout: process.stdout().trim_prefix(asked), stderr: process.stderr() }
-}
-
 fn held_back(what: Str) -> CommandResult {
   why = "nothing was queued, since {what} was changed while the question waited"
   CommandResult { exit_code: 1, stderr: "rebuttal: {why}; {kept}" }
@@ -1431,31 +1267,6 @@ test "whatever fails, --queue leaves the draft alone and queues nothing without 
   })
 }
 
-// These three act on the machine's disk as another program would.
-fn set_mode(place: Path, mode: Int) {
-  main_host().edit_disk(disk => {
-    with Fs, Disk, FileInfo, FileControl = edit disk {
-      file_details.chmod(place, mode) catch e { panic("{e}") }
-    }
-  })
-}
-
-fn make_link(target: Path, at: Path) {
-  main_host().edit_disk(disk => {
-    with Fs, Disk, FileInfo, FileControl = edit disk {
-      file_details.make_symlink(target, at) catch e { panic("{e}") }
-    }
-  })
-}
-
-fn move(from: Path, to: Path) {
-  main_host().edit_disk(disk => {
-    with Fs, Disk, FileInfo, FileControl = edit disk {
-      expect Fs.rename(:path(from), :path(to)) is :done
-    }
-  })
-}
-
 fn leads_nowhere(folder: Str) -> CommandResult {
   CommandResult {
     exit_code: 3,
@@ -1531,25 +1342,6 @@ test "no run starts while one of the four folders can't be looked in, late or no
     expect attempt.stderr.starts_with("rebuttal: {folder}")
     expect changes_tried() == changes and Clerk.shown.is_empty()
   })
-}
-
-// Where a run can be kept waiting for the clerk.
-type Pause = in_editor | at_queue_it | at_reopen | at_go_on
-
-// Returns once a run is waiting there. If it went on, it would queue the letter.
-fn start_and_pause(pause: Pause, command: Str = "D1") -> scenarios.HostProcess {
-  write_file(draft_file, good)
-  match pause {
-    :in_editor => return start_editing(good)
-    :at_queue_it => return start_queuing()
-    :at_reopen => Clerk.will([Visit { saves: partial }, Visit { saves: good }])
-    :at_go_on => write_file("drafts/D1/left.md", "Newer words\n")
-  }
-
-  process = start_command(command)
-  wait(10s)
-  expect process.stdout().ends_with("? [Y/n] ")
-  process
 }
 
 test "a folder that goes away while the run waits ends it, and the text is kept" with scenarios {
@@ -1784,8 +1576,6 @@ test "unused columns may share a name, and the others may not" with scenarios {
     expect queue("y\n").exit_code == 0 and queued_letter() == good
   })
 }
-
-const deadline_passed = "the response deadline was 2027-01-31"
 
 test "a letter that became late during the edit has its problems listed, and isn't reopened"
     with scenarios {
