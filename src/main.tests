@@ -7,11 +7,12 @@ import server/scenarios {
   run_command, set_disk_fault, start_command, wait, write_file,
 }
 import ./scenes/desk {
-  Clerk, FakeClerk, Pause, Visit, answered_file, at_desk, bad_setup, changes_tried, check, citing,
-  deadline_passed, delivery_is_empty, disputes_csv, draft_file, good, good_is_ready,
-  is_answered_already, is_queued_already, kept, last_look, last_operation, make_link, move, offer,
-  partial, queue, queue_file, queued_exhibits, queued_letter, refusal, refused, rules_json, say_yes,
-  set_clock, set_mode, slip_file, start_and_pause, start_editing, start_queuing, was_declined,
+  Clerk, Desk, FakeClerk, Pause, Visit, answered_file, at_desk, bad_setup, changes_tried, check,
+  citing, deadline_passed, delivery_is_empty, draft_file, draft_file_of, good, good_is_ready,
+  goods_not_received, is_answered_already, is_queued_already, kept, last_look, last_operation,
+  list_disputes, make_link, move, offer, partial, queue, queue_file, queued_exhibits, queued_letter,
+  refusal, refused, replace_in, say_yes, set_clock, set_mode, slip_file, start_and_pause,
+  start_editing, start_queuing, was_declined,
 }
 
 with Clerk = FakeClerk {}
@@ -56,8 +57,7 @@ test "an earlier answer is reported before the editor opens, late or not" with s
     ("queue", "already queued, in queue"),
     ("queue answered", "already queued, in queue"),
   )
-  at_desk(() => {
-    write_file("disputes.csv", "id,network,reason_code,opened\n{id},red,13.1,{opened}\n")
+  at_desk(Desk { id, opened }, () => {
     for folder in folders.words() { write_file("{folder}/{name}", "earlier") }
     expect run_command(id)
       == CommandResult { exit_code: 1, stderr: "rebuttal: dispute {id} is {message}/{name}\n" }
@@ -110,15 +110,15 @@ test "a letter that fails is kept, and the next run starts from it" with scenari
 
 test "a sign-off under an empty last section isn't its evidence" with scenarios {
   at_desk(() => {
-    signed = "{partial}\nSincerely,\nAnn Lee\n"
-    Clerk.will([Visit { saves: signed }])
+    signed_off = "{partial}\nSincerely,\nAnn Lee\n"
+    Clerk.will([Visit { saves: signed_off }])
     expect run_command("D1") == CommandResult {
       exit_code: 1,
       stdout: "{delivery_is_empty}{offer}\n",
       stderr: "rebuttal: nothing was queued; {kept}",
     }
 
-    expect read_file(draft_file) == signed and queued_letter() is none
+    expect read_file(draft_file) == signed_off and queued_letter() is none
   })
 }
 
@@ -237,7 +237,7 @@ test "the deadline can pass while the editor is open" with scenarios {
 }
 
 test "the deadline ends at the clerk's midnight" with scenarios {
-  at_desk(["EDITOR=ed", "TZ=JST-9"], () => {
+  at_desk(Desk { variables: ["EDITOR=ed", "TZ=JST-9"] }, () => {
     Clerk.will([Visit { saves: good }])
     set_clock("2027-01-31T14:59:00Z")
     expect run_command("D1").exit_code == 0
@@ -262,8 +262,7 @@ test "an editor that ends in an error queues nothing, and what it saved is kept"
 }
 
 test "an editor that fails partway through a save doesn't cost the earlier draft" with scenarios {
-  at_desk(() => {
-    write_file(draft_file, good)
+  at_desk(Desk { draft: good }, () => {
     Clerk.will([Visit { saves: "## Rec", exit_code: 1 }, Visit { saves: "", exit_code: 1 }])
     for number in 1..=2 {
       expect run_command("D1") == CommandResult {
@@ -306,8 +305,7 @@ test "a change to the draft while the editor is open is kept, and nothing is que
 
 test "a draft that's deleted, or given the editor's own text, is no conflict" with scenarios {
   is_deleted = each(false, true)
-  at_desk(() => {
-    write_file(draft_file, partial)
+  at_desk(Desk { draft: partial }, () => {
     process = start_editing(good)
     if is_deleted { remove_file(draft_file) } else { write_file(draft_file, good) }
     expect process.wait_for_exit(2h) == 0
@@ -536,10 +534,7 @@ fn Files.queue_draft(edit self, listed: Listed, day: Int) {
 test "a series of runs agrees with a plain model" (actions: Actions) with scenarios {
   at_desk(() => {
     write_file("rules.json", two_networks)
-    write_file(
-      "disputes.csv",
-      "id,network,reason_code,opened\nR,red,13.1,2027-01-01\nB,blue,13.1,2027-01-05",
-    )
+    list_disputes("R,red,13.1,2027-01-01\nB,blue,13.1,2027-01-05")
 
     var model = [Files {}, Files {}], day = 7
     for action in actions {
@@ -602,18 +597,19 @@ fn files_of(listed: Listed) -> Files {
 }
 
 test "a run that can't start says why" with scenarios {
-  at_desk([], () => {
+  at_desk(Desk { variables: [] }, () => {
     expect run_command("D1") == bad_setup("set VISUAL or EDITOR to your editor's command")
     expect run_command("D9") == bad_setup("disputes.csv: there is no dispute D9")
     expect run_command("D3") == bad_setup("rules.json: the network red has no reason code 99")
-    write_file("rules.json", rules_json.replace("30", "-1"))
+    replace_in("rules.json", "30", "-1")
     expect run_command("D1")
       == bad_setup(`rules.json: "networks.*.reasons.*.response_days, line 2": must be at least 0`)
-    write_file("rules.json", rules_json.replace("red", "blue"))
+    replace_in("rules.json", "-1", "30")
+    replace_in("rules.json", "red", "blue")
     expect run_command("D1") == bad_setup("rules.json: there is no network red")
-    write_file("disputes.csv", disputes_csv.replace("D2", "D1"))
+    replace_in("disputes.csv", "D2", "D1")
     expect run_command("D1") == bad_setup("disputes.csv: dispute D1 is listed more than once")
-    write_file("disputes.csv", disputes_csv.replace("id,", "case,"))
+    replace_in("disputes.csv", "id,", "case,")
     expect run_command("D1") == bad_setup("disputes.csv: there is no id column")
     remove_file("disputes.csv")
     expect run_command("D1") == bad_setup("disputes.csv: no such file or folder")
@@ -622,9 +618,7 @@ test "a run that can't start says why" with scenarios {
 }
 
 test "a mistyped year doesn't remove the deadline" with scenarios {
-  at_desk(() => {
-    write_file("disputes.csv", "id,network,reason_code,opened\nD1,red,13.1,2072-01-05\n")
-    write_file(draft_file, partial)
+  at_desk(Desk { opened: "2072-01-05", draft: partial }, () => {
     Clerk.will([Visit { saves: good }])
     expect run_command("D1") == bad_setup(
       "disputes.csv: dispute D1 has the opening date 2072-01-05, which is after tomorrow"
@@ -638,10 +632,9 @@ test "a dispute may open as late as the clerk's tomorrow, whatever the other row
   // In Japan, each of these is on 31 December.
   now = each("2027-12-30T15:00:00Z", "2027-12-31T14:59:00Z")
   opened = each("2027-12-30", "2027-12-31", "2028-01-01", "2028-01-02", "2028-12-31", "9999-12-31")
-  at_desk(["EDITOR=ed", "TZ=JST-9"], () => {
+  at_desk(Desk { variables: ["EDITOR=ed", "TZ=JST-9"] }, () => {
     set_clock(now)
-    rows = "D1,red,13.1,{opened}\nD2,red,13.1,2072-01-05\n"
-    write_file("disputes.csv", "id,network,reason_code,opened\n{rows}")
+    list_disputes("D1,red,13.1,{opened}\nD2,red,13.1,2072-01-05\n")
     Clerk.will([Visit { saves: good }])
     attempt = run_command("D1")
     if opened <= "2028-01-01" {
@@ -659,14 +652,14 @@ const similar_ids = ["CB/1", "CB%2F1", "CB_1", "CB1", "CB10", "CB1.json", "../CB
 test "disputes with similar ids keep their own drafts and letters" with scenarios {
   at_desk(() => {
     rows = similar_ids.map(id => "{id},red,13.1,2027-01-01")
-    write_file("disputes.csv", "id,network,reason_code,opened\n{rows.join("\n")}")
+    list_disputes(rows.join("\n"))
     for id in similar_ids {
       Clerk.will([Visit { saves: "{good}{id}" }])
       expect run_command(id).exit_code == 0
     }
 
     for id in similar_ids {
-      expect read_file("drafts/{id.percent_encode()}/letter.md") == "{good}{id}"
+      expect read_file(draft_file_of(id)) == "{good}{id}"
       expect queued_letter("queue/{id.percent_encode()}.json") == "{good}{id}"
       expect queued_letter("answered/{id.percent_encode()}.json") == "{good}{id}"
     }
@@ -677,8 +670,7 @@ test "ids that differ only in case are refused, whatever the disk" with scenario
   ignores_case = each(true, false)
   at_desk(() => {
     main_host().edit_disk(disk => { disk.ignores_case = ignores_case })
-    rows = "a1,red,13.1,2027-01-05\nA1,red,13.1,2027-01-05\n"
-    write_file("disputes.csv", "id,network,reason_code,opened\n{rows}")
+    list_disputes("a1,red,13.1,2027-01-05\nA1,red,13.1,2027-01-05\n")
     write_file("drafts/a1/letter.md", good)
     expect run_command("A1") == bad_setup("disputes.csv: the ids A1 and a1 differ only in case")
     expect run_command("a1") == bad_setup("disputes.csv: the ids a1 and A1 differ only in case")
@@ -688,8 +680,7 @@ test "ids that differ only in case are refused, whatever the disk" with scenario
 
 test "mistakes in other rows don't stop a dispute, and its id has to match exactly" with scenarios {
   at_desk(() => {
-    rows = "a1,red,13.1,2027-01-05\nA1,red,13.1,2072-01-05\nB2,red,13.1,2020-01-01\n"
-    write_file("disputes.csv", "id,network,reason_code,opened\n{rows}")
+    list_disputes("a1,red,13.1,2027-01-05\nA1,red,13.1,2072-01-05\nB2,red,13.1,2020-01-01\n")
     expect run_command("B2")
       == CommandResult { exit_code: 1, stderr: "rebuttal: the response deadline was 2020-01-31\n" }
     expect run_command("b2") == bad_setup("disputes.csv: there is no dispute b2")
@@ -702,7 +693,7 @@ test "an id that names another folder is a mistake in the list, and creates noth
   option = each("", "--check", "--queue")
   at_desk(() => {
     rows = [".", "..", "..."].map(listed => "{listed},red,13.1,2027-01-01\n")
-    write_file("disputes.csv", "id,network,reason_code,opened\n{rows.join("")}")
+    list_disputes(rows.join(""))
     write_file("drafts/.../letter.md", good)
 
     changes = changes_tried()
@@ -727,14 +718,14 @@ test "a listed id either works or is called a mistake, and never a disk fault" (
     with scenarios {
   id = parts.map(part => part.text).join("")
   at_desk(() => {
-    write_file("disputes.csv", "id,network,reason_code,opened\n{id},red,13.1,2027-01-01")
+    list_disputes("{id},red,13.1,2027-01-01")
     Clerk.will([Visit { saves: good }])
     expect run_command("'{id}'").exit_code == if id is "" | "." | ".." { 2 } else { 0 }
   })
 }
 
 test "a check says where the kept draft stands, and needs no editor" with scenarios {
-  at_desk([], () => {
+  at_desk(Desk { variables: [] }, () => {
     expect check() == CommandResult { exit_code: 1, stderr: "rebuttal: dispute D1 has no draft\n" }
     write_file(draft_file, partial)
     write_file("drafts/D1/.tmp-1-2-3-4-draft.md.swp", "An hour of typing")
@@ -762,14 +753,13 @@ test "a check first reports a mistake, or a queued, answered or late dispute" wi
     expect check() == CommandResult { exit_code: 1, stderr: is_answered_already }
     write_file(queue_file, "earlier")
     expect check() == CommandResult { exit_code: 1, stderr: is_queued_already }
-    write_file("rules.json", rules_json.replace("red", "blue"))
+    replace_in("rules.json", "red", "blue")
     expect check() == bad_setup("rules.json: there is no network red")
   })
 }
 
 test "a check works while another run has the dispute open, and doesn't disturb it" with scenarios {
-  at_desk(() => {
-    write_file(draft_file, partial)
+  at_desk(Desk { draft: partial }, () => {
     process = start_editing(good)
     expect check() == CommandResult { exit_code: 1, stdout: delivery_is_empty }
     expect process.wait_for_exit(2h) == 0 and queued_letter() == good
@@ -830,30 +820,10 @@ test "an exhibit that can't be read ends the run, and the draft is kept" with sc
   })
 }
 
-// Lists just this dispute, under a reason code that has these JSON fields.
-fn write_reason(id: Str, limit: Int, reason: Str) {
-  network = "\"max_bytes\": {limit}, \"reasons\": \{\"N1\": \{{reason}}}"
-  write_file("rules.json", "\{\"networks\": \{\"examplecard\": \{{network}}}}")
-  write_file("disputes.csv", "id,network,reason_code,opened\n{id},examplecard,N1,2020-01-01\n")
-}
-
-const three_sections = `"Order confirmation", "Proof of delivery", "Messages with the customer"`
-
-// Checks a draft under a reason code with those three sections. `files` are in exhibits/.
-fn check_under(
-  limit: Int = 10000,
-  needs: Str? = `"Proof of delivery"`,
-  id: Str = "D1",
-  draft: Str?,
-  files: [(Str, Str)],
-) -> CommandResult {
-  var reason =
-    `"title": "Goods not received", "response_days": 36500, "sections": [` + "{three_sections}]"
-  if needs is some(titles) { reason.add(", \"needs_exhibit\": [{titles}]") }
-  write_reason(id, limit, reason)
-  if draft is some(text) { write_file("drafts/{id.percent_encode()}/letter.md", text) }
-  for (name, contents) in files { write_file("exhibits/{name}", contents) }
-  check(id)
+const three_sections = Desk {
+  ..goods_not_received,
+  sections: ["Order confirmation", "Proof of delivery", "Messages with the customer"],
+  needs_exhibit: ["Proof of delivery"],
 }
 
 const three_titles =
@@ -864,21 +834,22 @@ test "a letter and its exhibits may reach the limit, and no more" with scenarios
     + "## Proof of delivery\nAnn signed for it.\nExhibit:slip.txt\nExhibit: the order.txt\n"
     + "## Messages with the customer\nShe never wrote.\n\nSincerely,\nThe shop\n"
     + "Exhibit: a-terms.txt\n"
-  files: [(Str, Str)] = [
+  exhibits: List<(Text, Text)> = [
     ("CB%2F7/the order.txt", "Order 1042\n"),
     ("CB%2F7/slip.txt", "Reçu: Ann Lee\n"),
     ("CB%2F7/a-terms.txt", "Terms\n"),
     ("CB%2F7/.DS_Store", "junk"),
     ("CB%2F7/old/slip.txt", "Older scan\n"),
   ]
-  at_desk(() => {
-    expect check_under(limit: 281, id: "CB/7", draft: draft, files: files) == CommandResult {
+  at_desk(Desk { ..three_sections, id: "CB/7", limit: 281, draft, exhibits }, () => {
+    expect check("CB/7") == CommandResult {
       stdout: "Ready (281 of 281 bytes), with:\n{three_titles}"
         + "  - exhibit \"the order.txt\" (11 bytes)\n  - exhibit \"slip.txt\" (15 bytes)\n"
         + "  - exhibit \"a-terms.txt\" (6 bytes)\n",
     }
 
-    expect check_under(limit: 280, id: "CB/7", draft: draft, files: files)
+    replace_in("rules.json", "281", "280")
+    expect check("CB/7")
       == refused(["the letter and its exhibits are 281 bytes, and the network's limit is 280"])
   })
 }
@@ -886,9 +857,10 @@ test "a letter and its exhibits may reach the limit, and no more" with scenarios
 test "the exhibits' problems come between the sections' and the size" with scenarios {
   draft = "## Proof of delivery\nIt arrived.\n## Order confirmation\n"
     + "Exhibit: zero.txt\nExhibit: gone.txt\nExhibit: gone.txt\n"
-  files: [(Str, Str)] = [("D1/zero.txt", ""), ("D1/b.txt", "bb\n"), ("D1/Z.txt", "zz\n")]
-  at_desk(() => {
-    expect check_under(limit: 50, needs: three_sections, draft: draft, files: files) == refused([
+  exhibits: List<(Text, Text)> = [("D1/zero.txt", ""), ("D1/b.txt", "bb\n"), ("D1/Z.txt", "zz\n")]
+  needs_exhibit = three_sections.sections
+  at_desk(Desk { ..three_sections, limit: 50, needs_exhibit, draft, exhibits }, () => {
+    expect check() == refused([
       `the section "## Order confirmation" is empty`,
       `the section "## Messages with the customer" is missing`,
       `the section "## Proof of delivery" cites no exhibit`,
@@ -907,15 +879,15 @@ test "a citation reaches no other folder, hidden file or spelling, whatever the 
   draft = "## Order confirmation\nConfirmed.\n## Proof of delivery\nIt arrived.\n"
     + "Exhibit: ../D2/slip.txt\nExhibit: old/slip.txt\nExhibit: .hidden\nExhibit: SLIP.txt\n"
     + "## Messages with the customer\nNone.\n"
-  files: [(Str, Str)] = [
+  exhibits: List<(Text, Text)> = [
     ("D1/slip.txt", "Mine\n"),
     ("D1/old/slip.txt", "Older\n"),
     ("D1/.hidden", "x"),
     ("D2/slip.txt", "Another customer's\n"),
   ]
-  at_desk(() => {
+  at_desk(Desk { ..three_sections, draft, exhibits }, () => {
     main_host().edit_disk(disk => { disk.ignores_case = ignores_case })
-    expect check_under(draft: draft, files: files) == refused([
+    expect check() == refused([
       `the exhibit "../D2/slip.txt" is missing`,
       `the exhibit "old/slip.txt" is missing`,
       `the exhibit ".hidden" is missing`,
@@ -926,42 +898,40 @@ test "a citation reaches no other folder, hidden file or spelling, whatever the 
 }
 
 test "a section needs a named citation above the sign-off, in either of its places" with scenarios {
-  needs = `"Messages with the customer", "Proof of delivery", "Order confirmation"`
+  needs_exhibit = three_sections.sections.reversed()
   draft = "## Order confirmation\n\nExhibit:\n"
     + "## Proof of delivery\nIt arrived.\n Exhibit: slip.txt\nSincerely,\nExhibit: slip.txt\n"
     + "## Messages with the customer\nOne.\n"
     + "## Messages with the customer\nTwo.\nExhibit: slip.txt\n"
-  at_desk(() => {
-    expect check_under(needs: needs, draft: draft, files: [("D1/slip.txt", "Signed\n")])
-      == refused([
-        `the section "## Order confirmation" is empty`,
-        `the section "## Order confirmation" cites no exhibit`,
-        `the section "## Proof of delivery" cites no exhibit`,
-      ])
+  exhibits: List<(Text, Text)> = [("D1/slip.txt", "Signed\n")]
+  at_desk(Desk { ..three_sections, needs_exhibit, draft, exhibits }, () => {
+    expect check() == refused([
+      `the section "## Order confirmation" is empty`,
+      `the section "## Order confirmation" cites no exhibit`,
+      `the section "## Proof of delivery" cites no exhibit`,
+    ])
   })
 }
 
 test "rules that need no exhibit pass a letter that cites none" with scenarios {
   draft = "## Order confirmation\r\nConfirmed.\r\n## Proof of delivery\r\nExhibit A shows it.\r\n"
     + "## Messages with the customer\r\nNone.\r\nExhibit: \r\n"
-  at_desk(() => {
-    expect check_under(needs: none, draft: draft, files: [])
-      == CommandResult { stdout: "Ready (127 of 10000 bytes), with:\n{three_titles}" }
+  at_desk(Desk { ..three_sections, needs_exhibit: none, draft }, () => {
+    expect check() == CommandResult { stdout: "Ready (127 of 10000 bytes), with:\n{three_titles}" }
   })
 }
 
 test "a wrong title in needs_exhibit is named, ahead of a missing draft" with scenarios {
-  files: [(Str, Str)] = [("D1/slip.txt", "Signed\n")]
-  at_desk(() => {
-    expect check_under(draft: none, files: files)
-      == CommandResult { exit_code: 1, stderr: "rebuttal: dispute D1 has no draft\n" }
+  at_desk(Desk { ..three_sections, exhibits: [("D1/slip.txt", "Signed\n")] }, () => {
+    expect check() == CommandResult { exit_code: 1, stderr: "rebuttal: dispute D1 has no draft\n" }
 
     mistake = bad_setup(
-      `rules.json: the network examplecard's reason code N1 has "Proof of postage" in `
+      `rules.json: the network red's reason code 13.1 has "Proof of postage" in `
         + "needs_exhibit, but not in sections"
     )
-    draft: Str? = each(none, good)
-    expect check_under(needs: `"Proof of postage"`, draft: draft, files: files) == mistake
+    replace_in("rules.json", `["Proof of delivery"]`, `["Proof of postage"]`)
+    if each(false, true) { write_file(draft_file, good) }
+    expect check() == mistake
     expect run_command("D1") == mistake and Clerk.shown.is_empty()
   })
 }
@@ -1012,25 +982,25 @@ test "whatever fails, a letter is never queued without its exhibit" with scenari
 const signed_draft = "## Order confirmation\nThe order was confirmed by email.\n\n"
   + "## Proof of delivery\nAnn signed for it.\nExhibit: slip.txt\n\nSincerely,\nThe shop\n"
 
+const signed_slip = "Reçu: Ann Lee\n"
+
+// This draft and its exhibit come to 151 bytes.
+const signed = Desk {
+  ..goods_not_received,
+  needs_exhibit: ["Proof of delivery"],
+  draft: signed_draft,
+  exhibits: [("D1/slip.txt", signed_slip)],
+}
+
 const signed_list =
   "  - Order confirmation\n  - Proof of delivery\n  - exhibit \"slip.txt\" (15 bytes)\n"
 
 const signed_is_offered = "Ready (151 of 10000 bytes), with:\n{signed_list}{last_look}"
 
-// Sets up a dispute whose draft and exhibit come to 151 bytes.
-fn finish_draft(id: Str = "D1", limit: Int = 10000) {
-  reason = `"title": "Goods not received", "response_days": 36500, `
-    + `"sections": ["Order confirmation", "Proof of delivery"], `
-    + `"needs_exhibit": ["Proof of delivery"]`
-  write_reason(id, limit, reason)
-  write_file("drafts/{id.percent_encode()}/letter.md", signed_draft)
-  write_file("exhibits/{id.percent_encode()}/slip.txt", "Reçu: Ann Lee\n")
-}
-
 test "a yes queues the kept draft once, with no editor, just as an ordinary run does"
     with scenarios {
-  at_desk(() => {
-    finish_draft("CB/7", 151)
+  exhibits: List<(Text, Text)> = [("CB%2F7/slip.txt", signed_slip)]
+  at_desk(Desk { ..signed, id: "CB/7", limit: 151, exhibits }, () => {
     contents = "(151 of 151 bytes), with:\n{signed_list}"
     expect queue("y\n", "CB/7")
       == CommandResult { stdout: "Ready {contents}{last_look}Queued queue/CB%2F7.json {contents}" }
@@ -1050,8 +1020,7 @@ test "a yes queues the kept draft once, with no editor, just as an ordinary run 
 test "any other reply asks again, without the list" with scenarios {
   unclear = each("maybe", "ye", "y n", "yes please")
   yes = each(" YES \n", "Y\r\n", "\tyes")
-  at_desk([], () => {
-    finish_draft()
+  at_desk(Desk { ..signed, variables: [] }, () => {
     expect queue("{unclear}\n{yes}") == CommandResult {
       stdout: "{signed_is_offered}{last_look}"
         + "Queued queue/D1.json (151 of 10000 bytes), with:\n{signed_list}",
@@ -1068,8 +1037,7 @@ test "no, Enter alone and the end of input queue nothing" with scenarios {
     ("", "\n"),
     ("maybe\n", "{last_look}\n"),
   )
-  at_desk(() => {
-    finish_draft()
+  at_desk(signed, () => {
     expect queue(input)
       == CommandResult { exit_code: 1, stdout: "{signed_is_offered}{rest}", stderr: was_declined }
     expect read_file(queue_file) is none and read_file(answered_file) is none
@@ -1079,8 +1047,7 @@ test "no, Enter alone and the end of input queue nothing" with scenarios {
 test "going on without leftover text is no yes to queuing" with scenarios {
   (input, rest) =
     each(("\n\ny\n", signed_is_offered), ("y\n", "{signed_is_offered}\n"), ("n\ny\n", ""))
-  at_desk(() => {
-    finish_draft()
+  at_desk(signed, () => {
     write_file("drafts/D1/left.md", "Newer words\n")
     expect queue(input) == CommandResult {
       exit_code: 1,
@@ -1097,8 +1064,7 @@ test "going on without leftover text is no yes to queuing" with scenarios {
 }
 
 test "a draft that has problems, or is missing, isn't offered" with scenarios {
-  at_desk(() => {
-    finish_draft()
+  at_desk(signed, () => {
     write_file(draft_file, signed_draft.replace("The order was confirmed by email.\n", ""))
     write_file("exhibits/D1/invoice.txt", "Invoice 1042\n")
     expect queue("y\n") == refused([
@@ -1114,13 +1080,12 @@ test "a draft that has problems, or is missing, isn't offered" with scenarios {
 }
 
 test "--queue has an ordinary run's refusals" with scenarios {
-  at_desk(() => {
-    write_file(draft_file, good)
+  at_desk(Desk { draft: good }, () => {
     match each("open", "answered", "late", "mistaken") {
       "open" => _ = start_editing(good)
       "answered" => write_file(answered_file, "earlier")
       "late" => set_clock("2027-02-01T12:00:00Z")
-      else => write_file("rules.json", rules_json.replace("red", "blue"))
+      else => replace_in("rules.json", "red", "blue")
     }
 
     attempt = queue("y\n")
@@ -1130,8 +1095,7 @@ test "--queue has an ordinary run's refusals" with scenarios {
 }
 
 test "--check and --queue can't be given together" with scenarios {
-  at_desk(() => {
-    finish_draft()
+  at_desk(signed, () => {
     attempt = run_command(each("--check --queue D1", "--queue D1 --check"), input: "y\n")
     expect attempt.exit_code == 2 and attempt.stdout == "" and queued_letter() is none
     expect attempt.stderr.contains("--check") and attempt.stderr.contains("--queue")
@@ -1146,8 +1110,7 @@ fn held_back(what: Str) -> CommandResult {
 
 test "a yes counts on the day that it's given, up to the deadline" with scenarios {
   is_late = each(false, true)
-  at_desk(() => {
-    write_file(draft_file, good)
+  at_desk(Desk { draft: good }, () => {
     set_clock("2027-01-30T12:00:00Z")
     process = start_queuing()
     set_clock(if is_late { "2027-02-01T00:00:00Z" } else { "2027-01-31T23:59:00Z" })
@@ -1164,8 +1127,7 @@ test "a yes counts on the day that it's given, up to the deadline" with scenario
 
 test "a yes doesn't cover a draft that was changed after it was listed" with scenarios {
   rewritten: Str? = each(none, partial, "## Receipt\nAttached.\n## Delivery\nSIGNED FOR.\n")
-  at_desk(() => {
-    write_file(draft_file, good)
+  at_desk(Desk { draft: good }, () => {
     process = start_queuing()
     if rewritten is some(text) { write_file(draft_file, text) } else { remove_file(draft_file) }
 
@@ -1183,8 +1145,7 @@ test "a yes doesn't cover exhibits that were changed after they were listed" wit
     (slip_file, "", refused([`the exhibit "slip.pdf" is empty`])),
     ("exhibits/D1/new.pdf", "Invoice", refused([`the exhibit "new.pdf" isn't cited`])),
   )
-  at_desk(() => {
-    write_file(draft_file, citing)
+  at_desk(Desk { draft: citing }, () => {
     write_file(slip_file, "Signed")
     process = start_queuing()
     write_file(file, contents)
@@ -1194,8 +1155,7 @@ test "a yes doesn't cover exhibits that were changed after they were listed" wit
 
 test "a dispute that was answered while the question waited isn't queued" with scenarios {
   (file, exit_code) = each((answered_file, u8(1)), (queue_file, u8(3)))
-  at_desk(() => {
-    write_file(draft_file, good)
+  at_desk(Desk { draft: good }, () => {
     process = start_queuing()
     write_file(file, "theirs")
     attempt = say_yes(process)
@@ -1207,8 +1167,7 @@ test "a dispute that was answered while the question waited isn't queued" with s
 }
 
 test "the dispute stays open while the question waits, and can still be checked" with scenarios {
-  at_desk(() => {
-    write_file(draft_file, good)
+  at_desk(Desk { draft: good }, () => {
     process = start_queuing()
     is_open = CommandResult {
       exit_code: 1,
@@ -1222,8 +1181,7 @@ test "the dispute stays open while the question waits, and can still be checked"
 }
 
 test "a signal at the question queues nothing" with scenarios {
-  at_desk(() => {
-    write_file(draft_file, good)
+  at_desk(Desk { draft: good }, () => {
     process = start_queuing()
     process.type_text("y")
     process.signal(each(:int, :hup, :term))
@@ -1233,8 +1191,7 @@ test "a signal at the question queues nothing" with scenarios {
 }
 
 test "of three clerks who say yes or edit at once, one queues a letter" with scenarios {
-  at_desk(() => {
-    write_file(draft_file, good)
+  at_desk(Desk { draft: good }, () => {
     Clerk.will([Visit { saves: "{good}Edited." }])
     runs = simulate(only: [], () => {
       started = ["--queue D1", "D1", "--queue D1"].map(line => start_command(line))
@@ -1303,8 +1260,7 @@ test "an exhibit isn't left out while the drive that has exhibits/ is away" with
 
 test "a plain file in a folder's place stops each kind of run" with scenarios {
   (folder, command) = each(("answered", "--queue D1"), ("exhibits", "--check D1"), ("queue", "D1"))
-  at_desk(() => {
-    write_file(draft_file, good)
+  at_desk(Desk { draft: good }, () => {
     write_file(folder, "not a folder\n")
     expect run_command(command, input: "y\n") == leads_nowhere(folder) and Clerk.shown.is_empty()
   })
@@ -1331,8 +1287,7 @@ test "no run starts while one of the four folders can't be looked in, late or no
   obstacle = each(Obstacle.all)
   command = each("D1", "--check D1", "--queue D1")
   is_late = each(false, true)
-  at_desk(() => {
-    write_file(draft_file, good)
+  at_desk(Desk { draft: good }, () => {
     obstruct(folder, obstacle)
     if is_late { set_clock("2027-02-01T12:00:00Z") }
 
@@ -1412,8 +1367,7 @@ test "whenever a drive goes away, what's on it still holds the letter back" with
 test "each of the four folders may be a link that works" with scenarios {
   folder = each(desk_folders)
   command = each("D1", "--queue D1")
-  at_desk(() => {
-    write_file(draft_file, citing)
+  at_desk(Desk { draft: citing }, () => {
     write_file(slip_file, "Signed")
     write_file("{folder}/.keep", "")
     move(folder, "share")
@@ -1512,8 +1466,7 @@ test "whatever is pointed out, putting it in the draft's place costs no saved te
   name = each("tmp-1.md", "tmp-1.md.save", "#tmp-1.md#", ".tmp-1.md.swp", ".tmp-1.md.kate-swp")
   command = each("D1", "--queue D1")
   earlier_copy: Str? = each(none, partial, good.upper_ascii(), good)
-  at_desk(() => {
-    write_file(draft_file, good)
+  at_desk(Desk { draft: good }, () => {
     if earlier_copy is some(text) { write_file("{draft_file}.1", text) }
     write_file("drafts/D1/{name}", "## Rec")
     for _ in 0..2 {
@@ -1529,8 +1482,7 @@ test "whatever is pointed out, putting it in the draft's place costs no saved te
 }
 
 test "the steps are for vim's newest swap file, and are safe to paste" with scenarios {
-  at_desk(() => {
-    write_file(draft_file, good)
+  at_desk(Desk { draft: good }, () => {
     write_file("drafts/D1/.a.md.swp", "Typed last week")
     wait(1m)
     write_file("drafts/D1/.b $x.md.swo", "Typed today")
@@ -1556,8 +1508,7 @@ test "the steps are for vim's newest swap file, and are safe to paste" with scen
 }
 
 test "unused columns may share a name, and the others may not" with scenarios {
-  at_desk(() => {
-    write_file(draft_file, good)
+  at_desk(Desk { draft: good }, () => {
     write_file(
       "disputes.csv",
       "id,network,reason_code,opened,note,note,amount, Amount\n"

@@ -17,17 +17,27 @@ with Clerk = FakeClerk {}
 
 // The desk, and D1's files on it.
 
-pub const rules_json = `
-  {"networks": {"red": {"max_bytes": 200, "reasons": {
-    "13.1": {"title": "Not received", "response_days": 30, "sections": ["Receipt", "Delivery"]}}}}}
-  `
+// What a scene starts with: a dispute, its reason code's rules and its files. The list also has D2,
+// under the same rules, and D3, whose reason code is unknown.
+pub data Desk {
+  id: Text = "D1",
+  opened: Text = "2027-01-01",
+  days: Int = 30,
+  limit: Int = 200,
+  sections: List<Text> = ["Receipt", "Delivery"],
+  needs_exhibit: List<Text>? = none,
+  draft: Text? = none,
+  exhibits: List<(Text, Text)> = [],  // Each is a path in exhibits/, and its contents.
+  variables: List<Text> = ["EDITOR=ed"],
+}
 
-pub const disputes_csv = """
-  id,network,reason_code,opened,customer
-  D1,red,13.1,2027-01-01,Ann Lee
-  D2,red,13.1,2027-01-01,
-  D3,red,99,2027-01-01,
-  """
+// The rules of the cases that the owner has given.
+pub const goods_not_received = Desk {
+  opened: "2020-01-01",
+  days: 36500,
+  limit: 10000,
+  sections: ["Order confirmation", "Proof of delivery"],
+}
 
 pub const draft_file = "drafts/D1/letter.md"
 pub const queue_file = "queue/D1.json"
@@ -37,19 +47,53 @@ pub const good = "## Receipt\nAttached.\n## Delivery\nSigned for.\n"
 pub const partial = "## Receipt\nAttached.\n## Delivery\n"
 pub const citing = "{good}Exhibit: slip.pdf\n"
 
-pub fn at_desk(variables: [Str] = ["EDITOR=ed"], scene: fn()) {
-  files: [(Str, [u8])] = [("rules.json", rules_json), ("disputes.csv", disputes_csv)]
+fn Desk.rules_json(self) -> Text {
+  var reason = "\"title\": \"Not received\", \"response_days\": {@days}, "
+    + "\"sections\": {json.encode(@sections)}"
+  if @needs_exhibit is some(titles) { reason.add(", \"needs_exhibit\": {json.encode(titles)}") }
+  network = "\"max_bytes\": {@limit}, \"reasons\": \{\n\"13.1\": \{{reason}}}"
+  "\{\"networks\": \{\"red\": \{{network}}}}"
+}
+
+fn Desk.files(self) -> List<(Text, Text)> {
+  rows = """
+    id,network,reason_code,opened,customer
+    {@id},red,13.1,{@opened},Ann Lee
+    D2,red,13.1,2027-01-01,
+    D3,red,99,2027-01-01,
+    """
+  var files: List<(Text, Text)> = [("rules.json", @rules_json()), ("disputes.csv", rows)]
+  if @draft is some(text) { files.push((draft_file_of(@id), text)) }
+  for (name, contents) in @exhibits { files.push(("exhibits/{name}", contents)) }
+  files
+}
+
+pub fn draft_file_of(id: Str) -> Text { "drafts/{id.percent_encode()}/letter.md" }
+
+// Runs the scene, from noon on 7 January 2027.
+pub fn at_desk(desk: Desk = Desk {}, scene: fn()) {
+  files = desk.files()
   scenarios.run(
     main.main,
     autostart: false,
-    settings: variables,
-    files: files,
+    settings: desk.variables.map(variable => variable[..]),
+    files: files.map(file => (file.0[..], file.1.bytes)),
     other_programs: fake_editor,
     () => {
       set_clock("2027-01-07T12:00:00Z")
       scene()
     },
   )
+}
+
+// Replaces the whole list, for a scene that's about its other rows.
+pub fn list_disputes(rows: Str) {
+  write_file("disputes.csv", "id,network,reason_code,opened\n{rows}")
+}
+
+pub fn replace_in(file: Str, text: Str, replacement: Str) {
+  contents = read_file(file) else panic("the file is there")
+  write_file(file, contents.replace(text, replacement))
 }
 
 pub fn set_clock(timestamp: Str) {
@@ -117,7 +161,7 @@ pub fn check(id: Str = "D1") -> CommandResult {
 
 // Runs `--queue`, which mustn't open the editor or change the draft.
 pub fn queue(input: Str, id: Str = "D1") -> CommandResult {
-  file = "drafts/{id.percent_encode()}/letter.md"
+  file = draft_file_of(id)
   draft = scenarios.read_file_bytes(file)
   visits = Clerk.shown.size
   attempt = run_command("--queue {id}", input: input)
