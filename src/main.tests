@@ -8,11 +8,12 @@ import server/scenarios {
 }
 import ./scenes/desk {
   Clerk, Desk, FakeClerk, Pause, Visit, answered_file, at_desk, bad_setup, changes_tried, check,
-  citing, deadline_passed, delivery_is_empty, draft_file, draft_file_of, good, good_is_ready,
-  goods_not_received, is_answered_already, is_queued_already, kept, last_look, last_operation,
-  list_disputes, make_link, move, offer, partial, queue, queue_file, queued_exhibits, queued_letter,
-  refusal, refused, replace_in, say_yes, set_clock, set_mode, slip_file, start_and_pause,
-  start_editing, start_queuing, was_declined,
+  citing, deadline_passed, delivery_is_empty, draft_file, draft_file_of, good, good_is_queued,
+  good_is_ready, goods_not_received, has_no_draft, is_answered_already, is_open_elsewhere,
+  is_queued_already, kept, last_look, last_operation, list_disputes, make_link, move,
+  nothing_was_queued, offer, partial, queue, queue_file, queued_exhibits, queued_letter, refusal,
+  refused, replace_in, say_yes, set_clock, set_mode, slip_file, start_and_pause, start_editing,
+  start_queuing,
 }
 
 with Clerk = FakeClerk {}
@@ -20,17 +21,12 @@ with Clerk = FakeClerk {}
 test "a letter that passes is queued" with scenarios {
   at_desk(() => {
     Clerk.will([Visit { saves: good }])
-    expect run_command("D1") == CommandResult {
-      stdout: "Queued queue/D1.json (45 of 200 bytes), with:\n  - Receipt\n  - Delivery\n",
-    }
+    expect run_command("D1") == CommandResult { stdout: good_is_queued }
 
     expect Clerk.shown[0].ends_with("Ann Lee\n\n## Receipt\n\n\n## Delivery\n\n\nSincerely,\n")
     expect queued_letter() == good
 
-    expect run_command("D1") == CommandResult {
-      exit_code: 1,
-      stderr: "rebuttal: dispute D1 is already queued, in queue/D1.json\n",
-    }
+    expect run_command("D1") == CommandResult { exit_code: 1, stderr: is_queued_already }
 
     expect Clerk.shown.size == 1
   })
@@ -82,7 +78,7 @@ test "a letter whose copy can't be saved stays queued, with a warning" with scen
     set_mode("answered", 0o555)
     Clerk.will([Visit { saves: good }])
     expect run_command("D1") == CommandResult {
-      stdout: "Queued queue/D1.json (45 of 200 bytes), with:\n  - Receipt\n  - Delivery\n",
+      stdout: good_is_queued,
       stderr: "rebuttal: warning: the letter is queued, but its copy couldn't be saved as "
         + "{answered_file} ({answered_file}: access is denied), so once it's sent, "
         + "nothing stops a second answer\n",
@@ -97,8 +93,8 @@ test "a letter that fails is kept, and the next run starts from it" with scenari
     Clerk.will([Visit { saves: partial }, Visit { saves: good }])
     expect run_command("D1") == CommandResult {
       exit_code: 1,
-      stdout: "{delivery_is_empty}{offer}\n",
-      stderr: "rebuttal: nothing was queued; {kept}",
+      stdout: "{refusal([delivery_is_empty])}{offer}\n",
+      stderr: nothing_was_queued,
     }
 
     expect read_file(draft_file) == partial and queued_letter() is none
@@ -114,8 +110,8 @@ test "a sign-off under an empty last section isn't its evidence" with scenarios 
     Clerk.will([Visit { saves: signed_off }])
     expect run_command("D1") == CommandResult {
       exit_code: 1,
-      stdout: "{delivery_is_empty}{offer}\n",
-      stderr: "rebuttal: nothing was queued; {kept}",
+      stdout: "{refusal([delivery_is_empty])}{offer}\n",
+      stderr: nothing_was_queued,
     }
 
     expect read_file(draft_file) == signed_off and queued_letter() is none
@@ -140,10 +136,9 @@ test "the draft is reopened until it passes" with scenarios {
     oversized = good.pad_end(201, 'x')
     Clerk.will([Visit { saves: partial }, Visit { saves: oversized }, Visit { saves: good }])
     expect run_command("D1", input: "what?\n Yes\n\n") == CommandResult {
-      stdout: "{delivery_is_empty}{offer}{offer}"
-        + "The letter can't be queued:\n"
-        + "  - the letter is 201 bytes, and the network's limit is 200\n{offer}"
-        + "Queued queue/D1.json (45 of 200 bytes), with:\n  - Receipt\n  - Delivery\n",
+      stdout: "{refusal([delivery_is_empty])}{offer}{offer}"
+        + refusal(["the letter is 201 bytes, and the network's limit is 200"])
+        + "{offer}{good_is_queued}",
     }
 
     expect Clerk.shown[1] == partial and Clerk.shown[2] == oversized
@@ -185,13 +180,12 @@ test "a letter that isn't saved as UTF-8 isn't queued, and doesn't cost the earl
     // In Latin-1, these are a pound sign and a no-break space, which is no body.
     latin_1 = concat(["## Receipt\nPaid ", [0xa3], "59.\n## Delivery\n", [0xa0]])
     Clerk.will([Visit { saves_bytes: latin_1 }, Visit {}])
-    refusal = "The letter can't be queued:\n"
-      + "  - line 2 has \u{fffd} in place of a lost character; "
-      + "retype each one, and save as UTF-8\n{offer}"
+    problem = "line 2 has \u{fffd} in place of a lost character; retype each one, and save as UTF-8"
+    asked = refusal([problem]) + offer
     expect run_command("D1", input: "y\nn\n") == CommandResult {
       exit_code: 1,
-      stdout: "The draft from before this edit is in {draft_file}.1.\n{refusal}{refusal}",
-      stderr: "rebuttal: nothing was queued; {kept}",
+      stdout: "The draft from before this edit is in {draft_file}.1.\n{asked}{asked}",
+      stderr: nothing_was_queued,
     }
 
     expect queued_letter() is none
@@ -224,13 +218,11 @@ test "the deadline can pass while the editor is open" with scenarios {
   at_desk(() => {
     set_clock("2027-01-31T23:59:00Z")
     Clerk.will([Visit { saves: good, lasts: 2m }])
-    expect run_command("D1").stdout.contains("  - the response deadline was 2027-01-31\n")
+    expect run_command("D1").stdout.contains("  - {deadline_passed}\n")
     expect read_file(draft_file) == good and queued_letter() is none
 
-    expect run_command("D1") == CommandResult {
-      exit_code: 1,
-      stderr: "rebuttal: the response deadline was 2027-01-31; {kept}",
-    }
+    expect run_command("D1")
+      == CommandResult { exit_code: 1, stderr: "rebuttal: {deadline_passed}; {kept}" }
 
     expect Clerk.shown.size == 1
   })
@@ -243,7 +235,7 @@ test "the deadline ends at the clerk's midnight" with scenarios {
     expect run_command("D1").exit_code == 0
     set_clock("2027-01-31T15:00:00Z")
     expect run_command("D2")
-      == CommandResult { exit_code: 1, stderr: "rebuttal: the response deadline was 2027-01-31\n" }
+      == CommandResult { exit_code: 1, stderr: "rebuttal: {deadline_passed}\n" }
   })
 }
 
@@ -376,8 +368,7 @@ test "a failed editor's text that can't be saved is left for the next run" with 
 test "one clerk at a time has a dispute, and the others stay free" with scenarios {
   at_desk(() => {
     first = start_editing(good)
-    expect run_command("D1")
-      == CommandResult { exit_code: 1, stderr: "rebuttal: dispute D1 is open in another run\n" }
+    expect run_command("D1") == CommandResult { exit_code: 1, stderr: is_open_elsewhere }
 
     Clerk.will([Visit { saves: "{good}For D2.\n" }])
     expect run_command("D2").exit_code == 0
@@ -726,10 +717,10 @@ test "a listed id either works or is called a mistake, and never a disk fault" (
 
 test "a check says where the kept draft stands, and needs no editor" with scenarios {
   at_desk(Desk { variables: [] }, () => {
-    expect check() == CommandResult { exit_code: 1, stderr: "rebuttal: dispute D1 has no draft\n" }
+    expect check() == CommandResult { exit_code: 1, stderr: has_no_draft }
     write_file(draft_file, partial)
     write_file("drafts/D1/.tmp-1-2-3-4-draft.md.swp", "An hour of typing")
-    expect check() == CommandResult { exit_code: 1, stdout: delivery_is_empty }
+    expect check() == refused([delivery_is_empty])
     write_file(draft_file, good)
     expect check() == CommandResult { stdout: good_is_ready }
     write_file(draft_file, [0xe9])
@@ -743,7 +734,7 @@ test "a check first reports a mistake, or a queued, answered or late dispute" wi
   at_desk(() => {
     if has_draft { write_file(draft_file, good) }
     set_clock("2027-02-01T12:00:00Z")
-    late = "rebuttal: the response deadline was 2027-01-31"
+    late = "rebuttal: {deadline_passed}"
     expect check() == CommandResult {
       exit_code: 1,
       stderr: if has_draft { "{late}; {kept}" } else { "{late}\n" },
@@ -761,7 +752,7 @@ test "a check first reports a mistake, or a queued, answered or late dispute" wi
 test "a check works while another run has the dispute open, and doesn't disturb it" with scenarios {
   at_desk(Desk { draft: partial }, () => {
     process = start_editing(good)
-    expect check() == CommandResult { exit_code: 1, stdout: delivery_is_empty }
+    expect check() == refused([delivery_is_empty])
     expect process.wait_for_exit(2h) == 0 and queued_letter() == good
   })
 }
@@ -923,7 +914,7 @@ test "rules that need no exhibit pass a letter that cites none" with scenarios {
 
 test "a wrong title in needs_exhibit is named, ahead of a missing draft" with scenarios {
   at_desk(Desk { ..three_sections, exhibits: [("D1/slip.txt", "Signed\n")] }, () => {
-    expect check() == CommandResult { exit_code: 1, stderr: "rebuttal: dispute D1 has no draft\n" }
+    expect check() == CommandResult { exit_code: 1, stderr: has_no_draft }
 
     mistake = bad_setup(
       `rules.json: the network red's reason code 13.1 has "Proof of postage" in `
@@ -958,7 +949,7 @@ test "whenever an exhibit is rewritten, only a version that passes is queued" wi
         or (rewritten == "SIGNED" and queued[0].1 == "SIGNED".bytes)
     } else {
       expect rewritten != "SIGNED"
-      expect exit_code == if process.stdout().starts_with("The letter can't") { 1 } else { 3 }
+      expect exit_code == if process.stdout().starts_with(refusal([])) { 1 } else { 3 }
     }
   })
 }
@@ -1038,8 +1029,12 @@ test "no, Enter alone and the end of input queue nothing" with scenarios {
     ("maybe\n", "{last_look}\n"),
   )
   at_desk(signed, () => {
-    expect queue(input)
-      == CommandResult { exit_code: 1, stdout: "{signed_is_offered}{rest}", stderr: was_declined }
+    expect queue(input) == CommandResult {
+      exit_code: 1,
+      stdout: "{signed_is_offered}{rest}",
+      stderr: nothing_was_queued,
+    }
+
     expect read_file(queue_file) is none and read_file(answered_file) is none
   })
 }
@@ -1056,7 +1051,7 @@ test "going on without leftover text is no yes to queuing" with scenarios {
         + "To work from it, move it to {draft_file}. If you don't need it, delete it.\n"
         + "A swap file has to be recovered by its editor first, as in: vim -r FILE\n"
         + "Go on without it? [Y/n] {rest}",
-      stderr: was_declined,
+      stderr: nothing_was_queued,
     }
 
     expect queued_letter() is none and read_file("drafts/D1/left.md") == "Newer words\n"
@@ -1073,8 +1068,7 @@ test "a draft that has problems, or is missing, isn't offered" with scenarios {
     ])
 
     remove_file(draft_file)
-    expect queue("y\n")
-      == CommandResult { exit_code: 1, stderr: "rebuttal: dispute D1 has no draft\n" }
+    expect queue("y\n") == CommandResult { exit_code: 1, stderr: has_no_draft }
     expect queued_letter() is none
   })
 }
@@ -1116,7 +1110,7 @@ test "a yes counts on the day that it's given, up to the deadline" with scenario
     set_clock(if is_late { "2027-02-01T00:00:00Z" } else { "2027-01-31T23:59:00Z" })
     attempt = say_yes(process)
     if is_late {
-      expect attempt == refused(["the response deadline was 2027-01-31"])
+      expect attempt == refused([deadline_passed])
       expect queued_letter() is none
     } else {
       expect attempt.exit_code == 0
@@ -1169,11 +1163,7 @@ test "a dispute that was answered while the question waited isn't queued" with s
 test "the dispute stays open while the question waits, and can still be checked" with scenarios {
   at_desk(Desk { draft: good }, () => {
     process = start_queuing()
-    is_open = CommandResult {
-      exit_code: 1,
-      stderr: "rebuttal: dispute D1 is open in another run\n",
-    }
-
+    is_open = CommandResult { exit_code: 1, stderr: is_open_elsewhere }
     expect run_command("D1") == is_open and queue("y\n") == is_open
     expect check() == CommandResult { stdout: good_is_ready }
     expect say_yes(process).exit_code == 0 and queued_letter() == good
@@ -1532,13 +1522,13 @@ test "a letter that became late during the edit has its problems listed, and isn
     with scenarios {
   (written, problems) = each(
     (good, refusal([deadline_passed])),
-    (partial, refusal([`the section "## Delivery" is empty`, deadline_passed])),
+    (partial, refusal([delivery_is_empty, deadline_passed])),
   )
   at_desk(() => {
     set_clock("2027-01-31T23:59:00Z")
     Clerk.will([Visit { saves: written, lasts: 2m }])
     expect run_command("D1", input: "y\n")
-      == CommandResult { exit_code: 1, stdout: problems, stderr: was_declined }
+      == CommandResult { exit_code: 1, stdout: problems, stderr: nothing_was_queued }
     expect Clerk.shown.size == 1 and read_file(draft_file) == written
   })
 }

@@ -219,14 +219,17 @@ pub const last_operation = 120
 pub const offer = "Reopen the draft? [Y/n] "
 pub const last_look = "Queue it? [y/N] "
 pub const good_is_ready = "Ready (45 of 200 bytes), with:\n  - Receipt\n  - Delivery\n"
+
+pub const good_is_queued =
+  "Queued {queue_file} (45 of 200 bytes), with:\n  - Receipt\n  - Delivery\n"
+
 pub const kept = "the draft is kept in {draft_file}\n"
-pub const was_declined = "rebuttal: nothing was queued; {kept}"
+pub const nothing_was_queued = "rebuttal: nothing was queued; {kept}"
 pub const is_queued_already = "rebuttal: dispute D1 is already queued, in {queue_file}\n"
 pub const is_answered_already = "rebuttal: dispute D1 is already answered, in {answered_file}\n"
-
-pub const delivery_is_empty =
-  "The letter can't be queued:\n  - the section \"## Delivery\" is empty\n"
-
+pub const is_open_elsewhere = "rebuttal: dispute D1 is open in another run\n"
+pub const has_no_draft = "rebuttal: dispute D1 has no draft\n"
+pub const delivery_is_empty = `the section "## Delivery" is empty`
 pub const deadline_passed = "the response deadline was 2027-01-31"
 
 pub fn refusal(problems: [Str]) -> Text {
