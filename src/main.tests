@@ -1,6 +1,5 @@
 // These tests run the real main on a simulated machine, whose editor follows a script.
 import json
-import sim
 import time
 import server/scenarios {
   CommandResult, check_concurrent, main_host, move_clock, power_loss, read_file, remove_file,
@@ -9,8 +8,8 @@ import server/scenarios {
 import ./scenes/desk {
   Clerk, Desk, FakeClerk, Pause, Visit, answered_file, at_desk, bad_setup, changes_tried, check,
   citing, deadline_passed, delivery_is_empty, draft_file, draft_file_of, good, good_is_queued,
-  good_is_ready, goods_not_received, has_no_draft, is_answered_already, is_open_elsewhere,
-  is_queued_already, kept, last_look, last_operation, list_disputes, make_link, move,
+  good_is_ready, goods_not_received, has_no_draft, interfere_at_each_operation, is_answered_already,
+  is_open_elsewhere, is_queued_already, kept, last_look, list_disputes, make_link, move,
   nothing_was_queued, offer, partial, queue, queue_file, queued_exhibits, queued_letter, refusal,
   refused, replace_in, say_yes, set_clock, set_mode, slip_file, start_and_pause, start_editing,
   start_queuing,
@@ -415,23 +414,16 @@ test "a dispute that was answered while the editor was open isn't queued" with s
 }
 
 test "whenever a signal comes or the sender takes the letter, it has its copy" with scenarios {
-  operation = each(1..=last_operation)
   is_signal = each(false, true)
   at_desk(() => {
     process = start_editing(good)
-    (_, taken) = sim.pause_at_file_operation(
-      operation,
-      1m,
-      () => process.wait_for_exit(2h),
-      _ => {
-        if is_signal { process.signal(:term) }
-        sent = read_file(queue_file)
-        if not is_signal and sent is not none { remove_file(queue_file) }
-        sent
-      },
-    )
+    (_, taken) = interfere_at_each_operation(process, () => {
+      if is_signal { process.signal(:term) }
+      sent = read_file(queue_file)
+      if not is_signal and sent is not none { remove_file(queue_file) }
+      sent
+    })
 
-    if operation == last_operation { expect taken is none }  // So no operation was left out.
     expect read_file(answered_file) == (read_file(queue_file) else (taken else none))
   })
 }
@@ -928,20 +920,12 @@ test "a wrong title in needs_exhibit is named, ahead of a missing draft" with sc
 }
 
 test "whenever an exhibit is rewritten, only a version that passes is queued" with scenarios {
-  operation = each(1..=last_operation)
   rewritten = each("", "SIGNED", "x".repeat(138))
   at_desk(() => {
     write_file(slip_file, "Signed")
     process = start_editing(citing)
     process.type_text("n\n")
-    (exit_code, reached) = sim.pause_at_file_operation(
-      operation,
-      1m,
-      () => process.wait_for_exit(2h),
-      _ => write_file(slip_file, rewritten),
-    )
-
-    if operation == last_operation { expect reached is none }  // So no operation was left out.
+    (exit_code, _) = interfere_at_each_operation(process, () => write_file(slip_file, rewritten))
     expect read_file(draft_file) == citing
     if queued_exhibits() is some(queued) {
       expect exit_code == 0 and queued.size == 1
@@ -1334,7 +1318,6 @@ test "text that was saved before drafts/ went away is pointed out when it's back
 }
 
 test "whenever a drive goes away, what's on it still holds the letter back" with scenarios {
-  operation = each(1..=last_operation)
   (folder, file): (Path, Str) = each(("answered", "D1.json"), ("exhibits", "D1/slip.pdf"))
   at_desk(() => {
     write_file("share/.keep", "")
@@ -1342,14 +1325,7 @@ test "whenever a drive goes away, what's on it still holds the letter back" with
     process = start_editing(good)
     process.type_text("n\n")
     write_file("share/{file}", "From another machine")
-    (_, reached) = sim.pause_at_file_operation(
-      operation,
-      1m,
-      () => process.wait_for_exit(2h),
-      _ => move("share", "away"),
-    )
-
-    if operation == last_operation { expect reached is none }  // So no operation was left out.
+    _ = interfere_at_each_operation(process, () => move("share", "away"))
     expect queued_letter() is none and read_file(draft_file) == good
   })
 }

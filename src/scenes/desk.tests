@@ -4,6 +4,7 @@ import file_details
 import io
 import json
 import settings
+import sim
 import tasks
 import time
 import server/scenarios {
@@ -212,7 +213,20 @@ pub fn say_yes(process: scenarios.HostProcess) -> CommandResult {
   CommandResult { exit_code, stdout: process.stdout().trim_prefix(asked), stderr: process.stderr() }
 }
 
-pub const last_operation = 120
+const last_operation = 120
+
+// Tries the scene once for each file operation that the run has left, with `interfere` just before
+// it. Returns the exit code, and the result of `interfere` unless the run had ended by then.
+pub fn interfere_at_each_operation<T>(
+  process: scenarios.HostProcess,
+  interfere: concurrent fn() -> T,
+) -> (Int?, T?) {
+  operation = each(1..=last_operation)
+  (exit_code, outcome) =
+    sim.pause_at_file_operation(operation, 1m, () => process.wait_for_exit(2h), _ => interfere())
+  if operation == last_operation { expect outcome is none }  // So no operation was left out.
+  (exit_code, outcome)
+}
 
 // What the command prints.
 
