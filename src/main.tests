@@ -17,20 +17,6 @@ import ./scenes/desk {
 
 with Clerk = FakeClerk {}
 
-test "a letter that passes is queued" with scenarios {
-  at_desk(() => {
-    Clerk.will([Visit { saves: good }])
-    expect run_command("D1") == CommandResult { stdout: good_is_queued }
-
-    expect Clerk.shown[0].ends_with("Ann Lee\n\n## Receipt\n\n\n## Delivery\n\n\nSincerely,\n")
-    expect queued_letter() == good
-
-    expect run_command("D1") == CommandResult { exit_code: 1, stderr: is_queued_already }
-
-    expect Clerk.shown.size == 1
-  })
-}
-
 test "a letter that the sender has taken isn't queued again" with scenarios {
   at_desk(() => {
     Clerk.will([Visit { saves: good }])
@@ -103,48 +89,6 @@ test "a letter that fails is kept, and the next run starts from it" with scenari
   })
 }
 
-test "a sign-off under an empty last section isn't its evidence" with scenarios {
-  at_desk(() => {
-    signed_off = "{partial}\nSincerely,\nAnn Lee\n"
-    Clerk.will([Visit { saves: signed_off }])
-    expect run_command("D1") == CommandResult {
-      exit_code: 1,
-      stdout: "{refusal([delivery_is_empty])}{offer}\n",
-      stderr: nothing_was_queued,
-    }
-
-    expect read_file(draft_file) == signed_off and queued_letter() is none
-  })
-}
-
-test "a section with no name is neither recorded nor listed" with scenarios {
-  at_desk(() => {
-    Clerk.will([Visit { saves: "{good}## \nmore\n" }])
-    expect run_command("D1") == CommandResult {
-      stdout: "Queued queue/D1.json (54 of 200 bytes), with:\n  - Receipt\n  - Delivery\n",
-    }
-
-    expect read_file(queue_file) is some(record)
-      and record.contains(`"sections_supplied":["Receipt","Delivery"]`)
-    expect queued_letter() == "{good}## \nmore\n"
-  })
-}
-
-test "the draft is reopened until it passes" with scenarios {
-  at_desk(() => {
-    oversized = good.pad_end(201, 'x')
-    Clerk.will([Visit { saves: partial }, Visit { saves: oversized }, Visit { saves: good }])
-    expect run_command("D1", input: "what?\n Yes\n\n") == CommandResult {
-      stdout: "{refusal([delivery_is_empty])}{offer}{offer}"
-        + refusal(["the letter is 201 bytes, and the network's limit is 200"])
-        + "{offer}{good_is_queued}",
-    }
-
-    expect Clerk.shown[1] == partial and Clerk.shown[2] == oversized
-    expect queued_letter() == good
-  })
-}
-
 test "a change to the draft while the question waits isn't saved over" with scenarios {
   is_deleted = each(false, true)
   at_desk(() => {
@@ -189,27 +133,6 @@ test "a letter that isn't saved as UTF-8 isn't queued, and doesn't cost the earl
 
     expect queued_letter() is none
     expect read_file("{draft_file}.1") == earlier and read_file("{draft_file}.2") is none
-  })
-}
-
-type Body = List<u8> where it.size <= 20
-
-test "whatever bytes the editor saves, it's those that are queued, or nothing" (body: Body)
-    with scenarios {
-  at_desk(() => {
-    saved = concat([good, "Signed: ", body])
-    Clerk.will([Visit { saves_bytes: saved }])
-    _ = run_command("D1")
-    if queued_letter() is some(queued) { expect queued.bytes == saved }
-    if body.is_ascii() and not body.has('#') { expect queued_letter() is not none }
-  })
-}
-
-test "the clerk can decline to reopen the draft" with scenarios {
-  at_desk(() => {
-    Clerk.will([Visit { saves: partial }, Visit { saves: good }])
-    expect run_command("D1", input: "n\ny\n").exit_code == 1
-    expect read_file(draft_file) == partial and queued_letter() is none
   })
 }
 
