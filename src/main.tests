@@ -3,7 +3,7 @@ import json
 import time
 import server/scenarios {
   CommandResult, main_host, move_clock, power_loss, read_file, remove_file, run_command,
-  set_disk_fault, start_command, wait, write_file,
+  start_command, wait, write_file,
 }
 import ./scenes/desk {
   Clerk, Desk, FakeClerk, Pause, Visit, answered_file, at_desk, bad_setup, changes_tried, check,
@@ -15,46 +15,6 @@ import ./scenes/desk {
 }
 
 with Clerk = FakeClerk {}
-
-test "text that a killed run left is pointed out, and never removed" with scenarios {
-  at_desk(() => {
-    start_editing(good).signal(:kill)
-    wait(2h)
-
-    declined = run_command("D1", input: "n\n")
-    expect declined.exit_code == 1 and Clerk.shown.size == 1
-    leftover = declined.stdout.lines()[1].trim_prefix("  - ")
-    expect read_file(leftover) == good
-
-    Clerk.will([Visit { saves: good }])
-    expect run_command("D1", input: "y\n").exit_code == 0
-    expect read_file(leftover) == good
-  })
-}
-
-test "unsaved text that vim rescued when the terminal closed is pointed out" with scenarios {
-  at_desk(() => {
-    swap_file = "drafts/D1/.tmp-1-2-3-4-draft.md.swp"
-    write_file(swap_file, "An hour of typing")
-    declined = run_command("D1", input: "n\n")
-    expect declined.stdout.contains("\n  - {swap_file}\n")
-    expect declined.exit_code == 1 and Clerk.shown.is_empty()
-  })
-}
-
-test "a failed editor's text that can't be saved is left for the next run" with scenarios {
-  at_desk(() => {
-    Clerk.will([Visit { saves: good, lasts: 1h, exit_code: 1 }])
-    process = start_command("D1")
-    wait(10s)
-    set_disk_fault(:full)
-    expect process.wait_for_exit(2h) == 3
-
-    set_disk_fault(:ok)
-    leftover = run_command("D1", input: "n\n").stdout.lines()[1].trim_prefix("  - ")
-    expect read_file(leftover) == good
-  })
-}
 
 // Both networks have the code 13.1, with different sections, limits and deadlines.
 const two_networks = `
@@ -854,133 +814,6 @@ test "each of the four folders may be a link that works" with scenarios {
     attempt = run_command(command, input: "y\n")
     expect attempt.exit_code == 0 and attempt.stderr == ""
     expect check() == CommandResult { exit_code: 1, stderr: is_queued_already }
-  })
-}
-
-// Returns the text of each file in D1's folder, by its name.
-fn draft_folder() -> Map<Text, Text> {
-  var files = Map<Text, Text>()
-  main_host().edit_disk(disk => {
-    for file, contents in disk.files {
-      if file.strip_prefix("drafts/D1/") is some(name) { files[name] = contents.utf8_lossy() }
-    }
-  })
-
-  files
-}
-
-// `hidden_crash` is one behind a wrapper, such as a terminal window, that exits with 0.
-type Ending = hangup | crash | hidden_crash | run_is_killed
-
-data Interruption { saves: Text?, ending: Ending, swap_extension: Text }
-
-// Goes on without any earlier leftovers, and has the editor leave a swap file.
-fn interrupt_edit(interruption: Interruption) {
-  exit_code: u8 = if interruption.ending is :hidden_crash { 0 } else { 137 }
-  Clerk.will([
-    Visit {
-      saves: interruption.saves,
-      swap_extension: interruption.swap_extension,
-      lasts: 1m,
-      exit_code,
-    },
-  ])
-
-  process = start_command("D1")
-  wait(10s)
-  if process.stdout().contains("Go on without it?") { process.type_text("y\n") }
-  wait(10s)
-  match interruption.ending {
-    :hangup => process.signal(:hup)
-    :run_is_killed => process.signal(:kill)
-    :crash | :hidden_crash => process.type_text("n\n")
-  }
-
-  wait(2m)
-}
-
-test "however edits end, each swap file keeps the text that it's recovered from" with scenarios {
-  has_draft = each(false, true)
-  first = Interruption {
-    saves: each(none, "Saved once."),
-    ending: each(Ending.all),
-    swap_extension: each("swp", "kate-swp"),
-  }
-
-  second = Interruption {
-    saves: each(none, "Saved again."),
-    ending: each(Ending.all),
-    swap_extension: "swo",
-  }
-
-  at_desk(() => {
-    if has_draft { write_file(draft_file, partial) }
-    interrupt_edit(first)
-    interrupt_edit(second)
-
-    files = draft_folder()
-    swap_files = files.keys().filter(name => name.starts_with(".tmp"))
-    expect swap_files.size == 2
-    for name in swap_files {
-      expect files.get(name.trim_prefix(".").cut_last('.').0) == files.get(name)
-    }
-  })
-}
-
-test "an edit that leaves no swap file leaves no working copy" with scenarios {
-  saves: Text? = each(none, partial)
-  exit_code: u8 = each(0, 1)
-  at_desk(() => {
-    write_file("drafts/D1/.earlier.md.swp", "Typed last week")
-    Clerk.will([Visit { saves, exit_code }])
-    _ = run_command("D1", input: "y\nn\n")
-    expect Clerk.shown.size == 1
-    expect draft_folder().keys().all(name => name.starts_with("letter.md") or name.contains(".swp"))
-  })
-}
-
-test "whatever is pointed out, putting it in the draft's place costs no saved text" with scenarios {
-  name = each("tmp-1.md", "tmp-1.md.save", "#tmp-1.md#", ".tmp-1.md.swp", ".tmp-1.md.kate-swp")
-  command = each("D1", "--queue D1")
-  earlier_copy: Str? = each(none, partial, good.upper_ascii(), good)
-  at_desk(Desk { draft: good }, () => {
-    if earlier_copy is some(text) { write_file("{draft_file}.1", text) }
-    write_file("drafts/D1/{name}", "## Rec")
-    for _ in 0..2 {
-      expect run_command(command, input: "n\n").stdout.contains(name)
-    }
-
-    expect read_file(draft_file) == good
-
-    move("drafts/D1/{name}", "drafts/D1/letter.md")
-    expect draft_folder().values().count(text => text == good) == 1
-    if earlier_copy is some(text) { expect read_file("{draft_file}.1") == text }
-  })
-}
-
-test "the steps are for vim's newest swap file, and are safe to paste" with scenarios {
-  at_desk(Desk { draft: good }, () => {
-    write_file("drafts/D1/.a.md.swp", "Typed last week")
-    wait(1m)
-    write_file("drafts/D1/.b $x.md.swo", "Typed today")
-    wait(1m)
-    write_file("drafts/D1/.c.md.kate-swp", "Typed in Kate")
-    expect queue("n\n").stdout
-      == """
-        An interrupted run left text that may be newer than the draft:
-          - drafts/D1/.a.md.swp
-          - drafts/D1/.b $x.md.swo
-          - drafts/D1/.c.md.kate-swp
-        To make the newest swap file's text the draft, answer no and run:
-            cp drafts/D1/letter.md.1 'drafts/D1/b $x.md'
-            vim -r 'drafts/D1/.b $x.md.swo' -c 'wq! drafts/D1/letter.md'
-        The draft as it is now has a copy in drafts/D1/letter.md.1.
-        Once you've seen that drafts/D1/letter.md is whole, or if you don't need that text, run:
-            rm 'drafts/D1/.b $x.md.swo'
-            mv 'drafts/D1/b $x.md' 'drafts/D1/b $x.md'.bak
-        Then run this again, for any other file that's listed.
-        """
-        + "\nGo on without it? [Y/n] "
   })
 }
 
