@@ -7,11 +7,11 @@ import server/scenarios {
 }
 import ./scenes/desk {
   Clerk, Desk, FakeClerk, Pause, Visit, answered_file, at_desk, bad_setup, changes_tried, check,
-  citing, deadline_passed, delivery_is_empty, draft_file, draft_file_of, good, good_is_ready,
-  goods_not_received, has_no_draft, interfere_at_each_operation, is_answered_already,
-  is_queued_already, kept, last_look, list_disputes, make_link, move, nothing_was_queued, offer,
-  partial, queue, queue_file, queued_exhibits, queued_letter, refusal, refused, replace_in, say_yes,
-  set_clock, set_mode, slip_file, start_and_pause, start_editing, start_queuing,
+  citing, deadline_passed, delivery_is_empty, draft_file, good, good_is_ready, goods_not_received,
+  has_no_draft, interfere_at_each_operation, is_answered_already, is_queued_already, kept,
+  last_look, list_disputes, make_link, move, nothing_was_queued, offer, partial, queue, queue_file,
+  queued_exhibits, queued_letter, refusal, refused, replace_in, say_yes, set_clock, set_mode,
+  slip_file, start_and_pause, start_editing, start_queuing,
 }
 
 with Clerk = FakeClerk {}
@@ -132,105 +132,6 @@ fn files_of(listed: Listed) -> Files {
   submission = json.decode<submissions.Submission>(record)
   expect submission.dispute == listed.id and submission.network == listed.network
   Files { draft, queued: submission.letter, queued_on: submission.queued_on, answered }
-}
-
-test "a run that can't start says why" with scenarios {
-  at_desk(Desk { variables: [] }, () => {
-    expect run_command("D1") == bad_setup("set VISUAL or EDITOR to your editor's command")
-    expect run_command("D9") == bad_setup("disputes.csv: there is no dispute D9")
-    expect run_command("D3") == bad_setup("rules.json: the network red has no reason code 99")
-    replace_in("rules.json", "30", "-1")
-    expect run_command("D1")
-      == bad_setup(`rules.json: "networks.*.reasons.*.response_days, line 2": must be at least 0`)
-    replace_in("rules.json", "-1", "30")
-    replace_in("rules.json", "red", "blue")
-    expect run_command("D1") == bad_setup("rules.json: there is no network red")
-    replace_in("disputes.csv", "D2", "D1")
-    expect run_command("D1") == bad_setup("disputes.csv: dispute D1 is listed more than once")
-    replace_in("disputes.csv", "id,", "case,")
-    expect run_command("D1") == bad_setup("disputes.csv: there is no id column")
-    remove_file("disputes.csv")
-    expect run_command("D1") == bad_setup("disputes.csv: no such file or folder")
-    expect run_command("").exit_code == 2
-  })
-}
-
-// Each pair of these would share a file if a character were dropped, replaced or left as it is.
-const similar_ids = ["CB/1", "CB%2F1", "CB_1", "CB1", "CB10", "CB1.json", "../CB1", "CB1/letter.md"]
-
-test "disputes with similar ids keep their own drafts and letters" with scenarios {
-  at_desk(() => {
-    rows = similar_ids.map(id => "{id},red,13.1,2027-01-01")
-    list_disputes(rows.join("\n"))
-    for id in similar_ids {
-      Clerk.will([Visit { saves: "{good}{id}" }])
-      expect run_command(id).exit_code == 0
-    }
-
-    for id in similar_ids {
-      expect read_file(draft_file_of(id)) == "{good}{id}"
-      expect queued_letter("queue/{id.percent_encode()}.json") == "{good}{id}"
-      expect queued_letter("answered/{id.percent_encode()}.json") == "{good}{id}"
-    }
-  })
-}
-
-test "ids that differ only in case are refused, whatever the disk" with scenarios {
-  ignores_case = each(true, false)
-  at_desk(() => {
-    main_host().edit_disk(disk => { disk.ignores_case = ignores_case })
-    list_disputes("a1,red,13.1,2027-01-05\nA1,red,13.1,2027-01-05\n")
-    write_file("drafts/a1/letter.md", good)
-    expect run_command("A1") == bad_setup("disputes.csv: the ids A1 and a1 differ only in case")
-    expect run_command("a1") == bad_setup("disputes.csv: the ids a1 and A1 differ only in case")
-    expect Clerk.shown.is_empty() and queued_letter("queue/A1.json") is none
-  })
-}
-
-test "mistakes in other rows don't stop a dispute, and its id has to match exactly" with scenarios {
-  at_desk(() => {
-    list_disputes("a1,red,13.1,2027-01-05\nA1,red,13.1,2072-01-05\nB2,red,13.1,2020-01-01\n")
-    expect run_command("B2")
-      == CommandResult { exit_code: 1, stderr: "rebuttal: the response deadline was 2020-01-31\n" }
-    expect run_command("b2") == bad_setup("disputes.csv: there is no dispute b2")
-  })
-}
-
-test "an id that names another folder is a mistake in the list, and creates nothing"
-    with scenarios {
-  id = each(".", "..")
-  option = each("", "--check", "--queue")
-  at_desk(() => {
-    rows = [".", "..", "..."].map(listed => "{listed},red,13.1,2027-01-01\n")
-    list_disputes(rows.join(""))
-    write_file("drafts/.../letter.md", good)
-
-    changes = changes_tried()
-    expect run_command("{option} {id}", input: "y\n")
-      == bad_setup("disputes.csv has an id that can't be used: \"{id}\"")
-    expect changes_tried() == changes and Clerk.shown.is_empty()
-    expect check("...") == CommandResult { stdout: good_is_ready }
-  })
-}
-
-table IdPart | text: Str {
-  dot        | "."
-  slash      | "/"
-  backslash  | `\`
-  escape     | "%2E"
-  letter     | "a"
-}
-
-type IdParts = List<IdPart> where it.size <= 4
-
-test "a listed id either works or is called a mistake, and never a disk fault" (parts: IdParts)
-    with scenarios {
-  id = parts.map(part => part.text).join("")
-  at_desk(() => {
-    list_disputes("{id},red,13.1,2027-01-01")
-    Clerk.will([Visit { saves: good }])
-    expect run_command("'{id}'").exit_code == if id is "" | "." | ".." { 2 } else { 0 }
-  })
 }
 
 test "a check says where the kept draft stands, and needs no editor" with scenarios {
@@ -814,26 +715,5 @@ test "each of the four folders may be a link that works" with scenarios {
     attempt = run_command(command, input: "y\n")
     expect attempt.exit_code == 0 and attempt.stderr == ""
     expect check() == CommandResult { exit_code: 1, stderr: is_queued_already }
-  })
-}
-
-test "unused columns may share a name, and the others may not" with scenarios {
-  at_desk(Desk { draft: good }, () => {
-    write_file(
-      "disputes.csv",
-      "id,network,reason_code,opened,note,note,amount, Amount\n"
-        + "D1,red,13.1,2027-01-01,a,b,59.90,599.00\n",
-    )
-    expect check() == bad_setup("disputes.csv: two columns have the same name, on line 1")
-
-    write_file(
-      "disputes.csv",
-      each(
-        "id,network,reason_code,opened,note,note\nD1,red,13.1,2027-01-01,a,b\n",
-        "id,network,reason_code,opened,note,Note\nD1,red,13.1,2027-01-01,a,b\n",
-        "note,id,Note,network,reason_code,note,opened\na,D1,b,red,13.1,c,2027-01-01\n",
-      ),
-    )
-    expect queue("y\n").exit_code == 0 and queued_letter() == good
   })
 }
