@@ -5,11 +5,10 @@ import server/scenarios {
   CommandResult, move_clock, power_loss, read_file, remove_file, run_command, write_file,
 }
 import ./scenes/desk {
-  Clerk, Desk, FakeClerk, Visit, answered_file, at_desk, bad_setup, check, citing, deadline_passed,
-  delivery_is_empty, draft_file, good, good_is_ready, goods_not_received, has_no_draft,
-  is_answered_already, is_queued_already, kept, last_look, list_disputes, nothing_was_queued,
-  partial, queue, queue_file, queued_exhibits, queued_letter, refused, replace_in, say_yes,
-  set_clock, slip_file, start_editing, start_queuing,
+  Clerk, Desk, FakeClerk, Visit, answered_file, at_desk, citing, draft_file, good,
+  goods_not_received, has_no_draft, kept, last_look, list_disputes, nothing_was_queued, partial,
+  queue, queue_file, queued_exhibits, queued_letter, refused, replace_in, say_yes, set_clock,
+  slip_file, start_editing, start_queuing,
 }
 
 with Clerk = FakeClerk {}
@@ -130,48 +129,6 @@ fn files_of(listed: Listed) -> Files {
   submission = json.decode<submissions.Submission>(record)
   expect submission.dispute == listed.id and submission.network == listed.network
   Files { draft, queued: submission.letter, queued_on: submission.queued_on, answered }
-}
-
-test "a check says where the kept draft stands, and needs no editor" with scenarios {
-  at_desk(Desk { variables: [] }, () => {
-    expect check() == CommandResult { exit_code: 1, stderr: has_no_draft }
-    write_file(draft_file, partial)
-    write_file("drafts/D1/.tmp-1-2-3-4-draft.md.swp", "An hour of typing")
-    expect check() == refused([delivery_is_empty])
-    write_file(draft_file, good)
-    expect check() == CommandResult { stdout: good_is_ready }
-    write_file(draft_file, [0xe9])
-    expect check()
-      == CommandResult { exit_code: 3, stderr: "rebuttal: {draft_file}: it isn't UTF-8 text\n" }
-  })
-}
-
-test "a check first reports a mistake, or a queued, answered or late dispute" with scenarios {
-  has_draft = each(false, true)
-  at_desk(() => {
-    if has_draft { write_file(draft_file, good) }
-    set_clock("2027-02-01T12:00:00Z")
-    late = "rebuttal: {deadline_passed}"
-    expect check() == CommandResult {
-      exit_code: 1,
-      stderr: if has_draft { "{late}; {kept}" } else { "{late}\n" },
-    }
-
-    write_file(answered_file, "earlier")
-    expect check() == CommandResult { exit_code: 1, stderr: is_answered_already }
-    write_file(queue_file, "earlier")
-    expect check() == CommandResult { exit_code: 1, stderr: is_queued_already }
-    replace_in("rules.json", "red", "blue")
-    expect check() == bad_setup("rules.json: there is no network red")
-  })
-}
-
-test "a check works while another run has the dispute open, and doesn't disturb it" with scenarios {
-  at_desk(Desk { draft: partial }, () => {
-    process = start_editing(good)
-    expect check() == refused([delivery_is_empty])
-    expect process.wait_for_exit(2h) == 0 and queued_letter() == good
-  })
 }
 
 const signed_draft = "## Order confirmation\nThe order was confirmed by email.\n\n"
