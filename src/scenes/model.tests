@@ -1,12 +1,11 @@
-// These tests run the real main on a simulated machine, whose editor follows a script.
+// Generated series of runs, against a plain model of each dispute's files.
 import json
 import time
 import server/scenarios { move_clock, read_file, remove_file, run_command, write_file }
-import ./scenes/desk {
-  Clerk, FakeClerk, Visit, at_desk, good, last_look, list_disputes, partial, queue,
-}
+import ../submissions
+import ./desk { Clerk, FakeClerk, Visit, at_desk, good, last_look, list_disputes, partial, queue }
 
-with Clerk = FakeClerk {}
+with scenarios, Clerk = FakeClerk {}
 
 // Both networks have the code 13.1, with different sections, limits and deadlines.
 const two_networks = `
@@ -61,7 +60,16 @@ fn Files.queue_draft(edit self, listed: Listed, day: Int) {
   @answered = read_file("queue/{listed.id}.json")
 }
 
-test "a series of runs agrees with a plain model" (actions: Actions) with scenarios {
+fn files_of(listed: Listed) -> Files {
+  draft = read_file("drafts/{listed.id}/letter.md")
+  answered = read_file("answered/{listed.id}.json")
+  record = read_file("queue/{listed.id}.json") else return Files { draft, answered }
+  submission = json.decode<submissions.Submission>(record)
+  expect submission.dispute == listed.id and submission.network == listed.network
+  Files { draft, queued: submission.letter, queued_on: submission.queued_on, answered }
+}
+
+test "a series of runs agrees with a plain model" (actions: Actions) {
   at_desk(() => {
     write_file("rules.json", two_networks)
     list_disputes("R,red,13.1,2027-01-01\nB,blue,13.1,2027-01-05")
@@ -115,13 +123,4 @@ test "a series of runs agrees with a plain model" (actions: Actions) with scenar
       for other in Listed.all { expect files_of(other) == model[Int(other)] }
     }
   })
-}
-
-fn files_of(listed: Listed) -> Files {
-  draft = read_file("drafts/{listed.id}/letter.md")
-  answered = read_file("answered/{listed.id}.json")
-  record = read_file("queue/{listed.id}.json") else return Files { draft, answered }
-  submission = json.decode<submissions.Submission>(record)
-  expect submission.dispute == listed.id and submission.network == listed.network
-  Files { draft, queued: submission.letter, queued_on: submission.queued_on, answered }
 }
