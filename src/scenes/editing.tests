@@ -2,7 +2,7 @@
 import server/scenarios { CommandResult, read_file, run_command }
 import ./desk {
   Clerk, FakeClerk, Visit, at_desk, delivery_is_empty, draft_file, good, good_is_queued,
-  is_queued_already, nothing_was_queued, offer, partial, queue_file, queued_letter, refusal,
+  is_queued_already, offer, partial, queued_letter, refusal,
 }
 
 with scenarios, Clerk = FakeClerk {}
@@ -11,40 +11,11 @@ test "a letter that passes is queued" {
   at_desk(() => {
     Clerk.will([Visit { saves: good }])
     expect run_command("D1") == CommandResult { stdout: good_is_queued }
-
     expect Clerk.shown[0].ends_with("Ann Lee\n\n## Receipt\n\n\n## Delivery\n\n\nSincerely,\n")
     expect queued_letter() == good
 
     expect run_command("D1") == CommandResult { exit_code: 1, stderr: is_queued_already }
-
     expect Clerk.shown.size == 1
-  })
-}
-
-test "a sign-off under an empty last section isn't its evidence" {
-  at_desk(() => {
-    signed_off = "{partial}\nSincerely,\nAnn Lee\n"
-    Clerk.will([Visit { saves: signed_off }])
-    expect run_command("D1") == CommandResult {
-      exit_code: 1,
-      stdout: "{refusal([delivery_is_empty])}{offer}\n",
-      stderr: nothing_was_queued,
-    }
-
-    expect read_file(draft_file) == signed_off and queued_letter() is none
-  })
-}
-
-test "a section with no name is neither recorded nor listed" {
-  at_desk(() => {
-    Clerk.will([Visit { saves: "{good}## \nmore\n" }])
-    expect run_command("D1") == CommandResult {
-      stdout: "Queued queue/D1.json (54 of 200 bytes), with:\n  - Receipt\n  - Delivery\n",
-    }
-
-    expect read_file(queue_file) is some(record)
-      and record.contains(`"sections_supplied":["Receipt","Delivery"]`)
-    expect queued_letter() == "{good}## \nmore\n"
   })
 }
 

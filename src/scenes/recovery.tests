@@ -1,9 +1,10 @@
 // Text that an interrupted run left is pointed out, and the advice costs no saved text.
 import server/scenarios {
-  main_host, read_file, run_command, set_disk_fault, start_command, wait, write_file,
+  CommandResult, main_host, read_file, run_command, set_disk_fault, start_command, wait, write_file,
 }
 import ./desk {
-  Clerk, Desk, FakeClerk, Visit, at_desk, draft_file, good, move, partial, queue, start_editing,
+  Clerk, Desk, FakeClerk, Visit, at_desk, draft_file, good, goods_not_received, last_look, move,
+  nothing_was_queued, partial, queue, queue_file, start_editing,
 }
 
 with scenarios, Clerk = FakeClerk {}
@@ -172,5 +173,33 @@ test "the steps are for vim's newest swap file, and are safe to paste" {
         Then run this again, for any other file that's listed.
         """
         + "\nGo on without it? [Y/n] "
+  })
+}
+
+test "--queue copies the draft once for its advice, and can go on without the swap file" {
+  draft = "## Order confirmation\nConfirmed by email.\n## Proof of delivery\nAnn signed for it.\n"
+  advice = """
+    An interrupted run left text that may be newer than the draft:
+      - drafts/D1/.tmp-1-draft.md.swp
+    To make the newest swap file's text the draft, answer no and run:
+        cp drafts/D1/letter.md.1 drafts/D1/tmp-1-draft.md
+        vim -r drafts/D1/.tmp-1-draft.md.swp -c 'wq! drafts/D1/letter.md'
+    The draft as it is now has a copy in drafts/D1/letter.md.1.
+    Once you've seen that drafts/D1/letter.md is whole, or if you don't need that text, run:
+        rm drafts/D1/.tmp-1-draft.md.swp
+        mv drafts/D1/tmp-1-draft.md drafts/D1/tmp-1-draft.md.bak
+    Then run this again, for any other file that's listed.
+    """
+  asked = "{advice}\nGo on without it? [Y/n] "
+  contents = "(82 of 10000 bytes), with:\n  - Order confirmation\n  - Proof of delivery\n"
+  at_desk(Desk { ..goods_not_received, draft }, () => {
+    write_file("drafts/D1/.tmp-1-draft.md.swp", "unsaved\n")
+    expect queue("n\n") == CommandResult { exit_code: 1, stdout: asked, stderr: nothing_was_queued }
+    expect queue("\ny\n") == CommandResult {
+      stdout: "{asked}Ready {contents}{last_look}Queued {queue_file} {contents}",
+    }
+
+    expect draft_folder().keys().filter(name => name.starts_with("letter.md.")) == ["letter.md.1"]
+    expect read_file("{draft_file}.1") == draft
   })
 }

@@ -126,3 +126,46 @@ test "a listed id either works or is called a mistake, and never a disk fault" (
     expect run_command("'{id}'").exit_code == if id is "" | "." | ".." { 2 } else { 0 }
   })
 }
+
+test "an id that's listed again with spaces around it is refused" {
+  at_desk(Desk { draft: good }, () => {
+    list_disputes("D1,red,13.1,2027-01-01\n D1 ,red,13.1,2027-01-02\n")
+    expect check() == bad_setup("disputes.csv: dispute D1 is listed more than once")
+  })
+}
+
+test "a column that has to be there is named if it's missing" {
+  column = each("network", "reason_code", "opened")
+  at_desk(() => {
+    replace_in("disputes.csv", column, "x")
+    mistake = "{column}: there's no column with this name (no field matches 'x'), on line 2"
+    expect check() == bad_setup("disputes.csv: {mistake}")
+  })
+}
+
+test "a mistake in the list is worded for any id, and comes ahead of an unknown time zone" {
+  is_zone_known = each(true, false)
+  at_desk(Desk { variables: [if is_zone_known { "TZ=UTC0" } else { "TZ=No/Where" }] }, () => {
+    list_disputes("CB 7,red,13.1,2072-01-05\n..,red,13.1,2072-01-05\n")
+    expect check("'CB 8'") == bad_setup(`disputes.csv: there is no dispute "CB 8"`)
+    expect check("..") == bad_setup(`disputes.csv has an id that can't be used: ".."`)
+
+    attempt = check("'CB 7'")
+    if is_zone_known {
+      expect attempt == bad_setup(
+        "disputes.csv: dispute CB 7 has the opening date 2072-01-05, which is after tomorrow"
+      )
+    } else {
+      expect attempt.exit_code == 2 and attempt.stderr.starts_with("rebuttal: TZ is No/Where")
+    }
+  })
+}
+
+test "a misspelled rule is refused, and not ignored" {
+  at_desk(Desk { needs_exhibit: ["Delivery"], draft: good }, () => {
+    replace_in("rules.json", "needs_exhibit", "needs_exhibits")
+    attempt = queue("y\n")
+    expect attempt.exit_code == 2 and attempt.stdout == "" and queued_letter() is none
+    expect attempt.stderr.starts_with("rebuttal: rules.json: ")
+  })
+}
