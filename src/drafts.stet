@@ -5,6 +5,7 @@ import io
 import system
 import user
 import ./disputes { Dispute }
+import ./folders
 import ./letter
 
 // How an edit ended. A `backup` is a copy of the draft that the editor's text replaced.
@@ -25,7 +26,7 @@ fn folder(dispute: Dispute) -> Path {
   // isn't valid, and no file operation accepts one.
   claim if result.is_valid() { result.bytes == "drafts/./" + dispute.id.url_coded() }
 
-  "drafts/{dispute.file_name()}"
+  "{folders.drafts}/{dispute.file_name()}"
 }
 
 pub fn path(dispute: Dispute) -> Path {

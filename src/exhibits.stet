@@ -3,6 +3,7 @@
 import io
 import json { Json }
 import ./disputes { Dispute }
+import ./folders
 
 // JSON has a list of bytes as standard base64, with padding.
 pub data Exhibit { name: Text, contents: List<u8> }
@@ -12,11 +13,9 @@ pub Exhibit is Json { contents as "base64" }
 // Each of a dispute's exhibits by name, with its size in bytes.
 pub type Sizes = Map<Text, Size>
 
-const root: Path = "exhibits"
-
 // An `io.Folder` follows no link below it, so none can lead to another dispute's files.
 fn open_folder(dispute: Dispute) -> io.Folder {
-  claim before io.Folder.open_to_read(place) { place == root }
+  claim before io.Folder.open_to_read(place) { place == folders.exhibits }
   claim before io.Folder.subfolder(parent, name) {
     name == dispute.id.url_coded()
       and any io.Folder.open_to_read returned opened { parent.name == opened.name }
@@ -26,7 +25,7 @@ fn open_folder(dispute: Dispute) -> io.Folder {
     any io.Folder.subfolder returned opened { result.name == opened.name }
   }
 
-  io.Folder.open_to_read(root).subfolder(dispute.file_name())
+  io.Folder.open_to_read(folders.exhibits).subfolder(dispute.file_name())
 }
 
 // Reads no contents, so that a file of any size is measured at once. It does open each exhibit, and

@@ -1,10 +1,10 @@
 // The folders that a run looks in. Any of them may be a link to a drive that comes and goes.
 import io
 
-const answered: Path = "answered"
-const queue: Path = "queue"
-const exhibits: Path = "exhibits"
-const drafts: Path = "drafts"
+pub const answered: Path = "answered"
+pub const queue: Path = "queue"
+pub const exhibits: Path = "exhibits"
+pub const drafts: Path = "drafts"
 
 pub data Unreachable { folder: Path }
 

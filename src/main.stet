@@ -11,6 +11,7 @@ import system
 import time
 import user
 import zone
+import ./calendar
 import ./checks { Case, Problem }
 import ./disputes
 import ./drafts
@@ -86,7 +87,7 @@ claim before submissions.write(_, _) {
 
 // A dispute that opens after tomorrow gets no folder, no editor and no place in the queue.
 spec fn opens_by_tomorrow(dispute: disputes.Dispute) -> Bool {
-  any submissions.today returned day { time.days_between(day, dispute.opened) <= 1 }
+  any calendar.today returned day { time.days_between(day, dispute.opened) <= 1 }
 }
 
 claim before drafts.lock(dispute) { opens_by_tomorrow(dispute) }
@@ -117,7 +118,7 @@ spec fn was_found_open(case: Case) -> Bool {
   folders.check returned _
     and last submissions.is_queued(case) returned false
     and submissions.is_answered(case) returned false
-    and last submissions.today returned day
+    and last calendar.today returned day
     and checks.is_in_time(case, day)
 }
 
@@ -209,7 +210,7 @@ fn load_case(id: Str) -> Case {
   }
 
   // A mistyped year would remove the deadline. A network's calendar may be a day ahead of ours.
-  if time.days_between(submissions.today(), dispute.opened) > 1 {
+  if time.days_between(calendar.today(), dispute.opened) > 1 {
     mistake = "dispute {id} has the opening date {dispute.opened}, which is after tomorrow"
     fail Stop.bad_setup("disputes.csv: {mistake}")
   }
@@ -224,7 +225,7 @@ fn load_case(id: Str) -> Case {
 
 // Saving a draft never replaces a queued letter or its copy, of this dispute or of any other.
 pub proof fn drafts_stay_out_of_the_queue(dispute: disputes.Dispute, case: Case) {
-  claim if drafts.path(dispute) returns draft and submissions.path(case) returns queued {
+  claim if drafts.path(dispute) returns draft and submissions.queued_path(case) returns queued {
     draft != queued
   }
 
@@ -294,7 +295,9 @@ fn changed_since_listed(case: Case, what: Str) -> Stop {
 
 fn stop_if_queued(case: Case) {
   if submissions.is_queued(case) {
-    fail Stop.not_queued("dispute {case.dispute.id} is already queued, in {submissions.path(case)}")
+    fail Stop.not_queued(
+      "dispute {case.dispute.id} is already queued, in {submissions.queued_path(case)}"
+    )
   }
 }
 
@@ -336,7 +339,7 @@ fn hand_in(case: Case, text: Str, approved: [Exhibit]? = none) -> List<Problem>?
   match submissions.submit(case, text, approved) {
     :queued(submission, copy_error) => {
       if copy_error is some(cause) { warn_of_no_copy(case, cause) }
-      show_contents("Queued {submissions.path(case)}", case, submission)
+      show_contents("Queued {submissions.queued_path(case)}", case, submission)
       none
     }
     :refused(problems) => {
@@ -421,7 +424,7 @@ fn stop_if_closed(case: Case) {
   if submissions.is_answered(case) { fail already_answered(case) }
 
   // The deadline is checked again after the edit. Checking now saves writing a letter for nothing.
-  if case.missed_deadline(submissions.today()) is some(deadline) {
+  if case.missed_deadline(calendar.today()) is some(deadline) {
     fail not_queued(case, Problem.late(deadline).message())
   }
 }
@@ -477,7 +480,7 @@ fn queue_draft(case: Case) -> Bool {
   // The draft, the exhibits and the date are all read again after the yes.
   claim before submissions.write(_, _) {
     after confirm returned _ {
-      drafts.load called and exhibits.load called and submissions.today called
+      drafts.load called and exhibits.load called and calendar.today called
     }
   }
 

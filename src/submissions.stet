@@ -2,9 +2,8 @@
 // The sender takes that file away, so a copy in answered/ is the lasting record of the answer.
 import io
 import json { Json }
-import system
 import time
-import zone
+import ./calendar
 import ./checks { Case, Problem }
 import ./exhibits { Exhibit }
 import ./folders
@@ -37,35 +36,38 @@ pub type Outcome =
   | exhibits_changed
   | already_answered
 
-pub fn path(case: Case) -> Path {
+fn path_in(folder: Path, case: Case) -> Path {
+  name = "{case.dispute.file_name()}.json"
+  "{folder}/{name}"
+}
+
+pub fn queued_path(case: Case) -> Path {
   // A Path's bytes have /./ around each name that comes from data.
   claim result.is_valid() and result.bytes == "queue/./" + case.dispute.id.url_coded() + ".json"
 
-  name = "{case.dispute.file_name()}.json"
-  "queue/{name}"
+  path_in(folders.queue, case)
 }
 
 pub fn answered_path(case: Case) -> Path {
   claim result.is_valid() and result.bytes == "answered/./" + case.dispute.id.url_coded() + ".json"
 
-  name = "{case.dispute.file_name()}.json"
-  "answered/{name}"
+  path_in(folders.answered, case)
 }
 
 // One dispute's letter never takes another's place in the queue, and a dispute has only one place,
 // even if its details or its rules have changed.
 pub proof fn each_dispute_has_its_own_file(one: Case, other: Case) {
-  claim (path(one) == path(other)) == (one.dispute.id == other.dispute.id)
+  claim (queued_path(one) == queued_path(other)) == (one.dispute.id == other.dispute.id)
   claim (answered_path(one) == answered_path(other)) == (one.dispute.id == other.dispute.id)
-  claim answered_path(one) != path(other)
+  claim answered_path(one) != queued_path(other)
 }
 
 pub fn is_queued(case: Case) -> Bool {
   claim if succeeds {
-    last io.exists(path(case)) returned found and result == found
+    last io.exists(queued_path(case)) returned found and result == found
   }
 
-  io.exists(path(case))
+  io.exists(queued_path(case))
 }
 
 pub fn is_answered(case: Case) -> Bool {
@@ -74,18 +76,6 @@ pub fn is_answered(case: Case) -> Bool {
   }
 
   io.exists(answered_path(case))
-}
-
-// Returns the date in the machine's own zone.
-pub fn today() -> time.Date {
-  claim if succeeds {
-    last system.time_zone returned setting
-      and last Clock.now returned now
-      and zone.local(setting) returns here
-      and result == here.to_local(now).date
-  }
-
-  zone.local(system.time_zone()).to_local(Clock.now()).date
 }
 
 // Every field of the submission is true of this case and this letter, queued on this day.
@@ -116,13 +106,13 @@ spec fn is_sendable(submission: Submission, case: Case) -> Bool {
 // read here, since editing can run past the deadline.
 pub fn review(case: Case, text: Str) -> Verdict {
   claim if succeeds {
-    last today returned day
+    last calendar.today returned day
       and last exhibits.measure(case.dispute) returned sizes
       and (result is :ready(_)) == checks.may_queue(case, text, sizes, day)
   }
 
   claim if succeeds and result is :ready(submission) {
-    last today returned day and records(submission, case, text, day)
+    last calendar.today returned day and records(submission, case, text, day)
   }
 
   claim if succeeds and result is :ready(submission) { is_sendable(submission, case) }
@@ -138,14 +128,14 @@ pub fn review(case: Case, text: Str) -> Verdict {
   claim never uses files except [files.read]
 
   sizes = exhibits.measure(case.dispute)
-  problems = case.problems(text, sizes, today())
+  problems = case.problems(text, sizes, calendar.today())
   if not problems.is_empty() { return :refused(problems) }
 
   lines = text.lines()
   loaded = exhibits.load(case.dispute, letter.citations(lines), sizes)
 
   // Reading from a slow drive can run past the deadline too.
-  queued_on = today()
+  queued_on = calendar.today()
   if case.missed_deadline(queued_on) is some(deadline) { return :refused([:late(deadline)]) }
 
   :ready(Submission {
@@ -163,7 +153,7 @@ pub fn review(case: Case, text: Str) -> Verdict {
 // those very bytes.
 pub fn submit(case: Case, text: Str, approved: [Exhibit]? = none) -> Outcome {
   claim before write(_, submission) {
-    last today returned day
+    last calendar.today returned day
       and last exhibits.measure(case.dispute) returned sizes
       and checks.may_queue(case, text, sizes, day)
       and records(submission, case, text, day)
@@ -179,7 +169,7 @@ pub fn submit(case: Case, text: Str, approved: [Exhibit]? = none) -> Outcome {
     if approved is some(listed) { submission.exhibits == listed }
   }
 
-  claim before write(file, _) { file == path(case) }
+  claim before write(file, _) { file == queued_path(case) }
 
   // Whoever sends the letter never finds a required section missing from its record.
   claim before write(_, submission) {
@@ -192,7 +182,7 @@ pub fn submit(case: Case, text: Str, approved: [Exhibit]? = none) -> Outcome {
   claim (succeeds and result is :queued(_, _)) == (write returned _)
   claim if succeeds and result is :queued(submission, _) { write(_, submission) returned _ }
   claim if succeeds and result is :refused(_) {
-    last today returned day
+    last calendar.today returned day
       and last exhibits.measure(case.dispute) returned sizes
       and not checks.may_queue(case, text, sizes, day)
   }
@@ -205,8 +195,8 @@ pub fn submit(case: Case, text: Str, approved: [Exhibit]? = none) -> Outcome {
 
   // A copy is only saved once the same bytes are in the queue.
   claim before io.save_new(file, contents, _) {
-    file == path(case)
-      or (file == answered_path(case) and io.save_new(path(case), contents, _) returned _)
+    file == queued_path(case)
+      or (file == answered_path(case) and io.save_new(queued_path(case), contents, _) returned _)
   }
 
   claim if succeeds and result is :queued(_, copy_error) {
@@ -218,7 +208,7 @@ pub fn submit(case: Case, text: Str, approved: [Exhibit]? = none) -> Outcome {
 
   // Otherwise exhibits on a drive that went away during the edit would be listed as missing.
   folders.check()
-  io.make_folders("queue")
+  io.make_folders(folders.queue)
   submission = match review(case, text) {
     :ready(passed) => passed
     :refused(problems) => return :refused(problems)
@@ -231,7 +221,7 @@ pub fn submit(case: Case, text: Str, approved: [Exhibit]? = none) -> Outcome {
 
   // This comes last, since a drive that has gone away seems to have no exhibits and no answer.
   folders.check()
-  contents = write(path(case), submission)
+  contents = write(queued_path(case), submission)
   prove not (io.save_new(answered_path(case), _, _) returned _)
   keep_copy(case, contents) catch cause { return :queued(submission, cause) }
   :queued(submission, none)
@@ -265,7 +255,7 @@ fn keep_copy(case: Case, contents: Str) {
   claim never uses files except [io.make_folders, io.save_new]
 
   as_cleanup(() => {
-    io.make_folders("answered")
+    io.make_folders(folders.answered)
     io.save_new(answered_path(case), contents, wait: 0s)
   })
 }

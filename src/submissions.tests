@@ -1,11 +1,12 @@
 import system { FakeDisk }
 import ./disputes { Dispute }
 import ./rulebook { Reason, Requirements }
+import ./calendar
 
 with Fs, Disk, FileInfo, FileControl = FakeDisk.new()
 
 fn case_opened(days_ago: Int) -> Case {
-  opened = today().plus_days(-days_ago) else panic("that's a date")
+  opened = calendar.today().plus_days(-days_ago) else panic("that's a date")
   reason = Reason { title: "Not received", response_days: 30, sections: ["A"] }
   Case {
     dispute: Dispute { id: "CB/1", network: "red", reason_code: "13.1", opened },
@@ -19,7 +20,7 @@ test "a letter that passes is queued with the sections that it supplies" {
   expect is_queued(case)
   expect io.read_text("queue/CB%2F1.json")
     == `{"dispute":"CB/1","network":"red","reason_code":"13.1","queued_on":"`
-      + "{today()}"
+      + "{calendar.today()}"
       + `","sections_supplied":["Extra","A"],"letter":"## Extra\ny\n## Unused\n## A\nx\n",`
       + `"exhibits":[]}`
 }
@@ -45,7 +46,7 @@ test "a queued letter isn't replaced" {
   expect submit(case, "## A\nsecond") == :already_answered
   io.remove(answered_path(case))
   expect submit(case, "## A\nsecond") fails io.Error { reason: :exists, .. }
-  expect json.decode<Submission>(io.read(path(case))).letter == "## A\nfirst"
+  expect json.decode<Submission>(io.read(queued_path(case))).letter == "## A\nfirst"
 }
 
 test "a file that was queued before there were exhibits still reads" {
@@ -56,7 +57,7 @@ test "a file that was queued before there were exhibits still reads" {
 
 test "the deadline can pass while the exhibits are read" {
   case = case_opened(30)
-  last_day = today()
+  last_day = calendar.today()
   Fs.write_file("exhibits/CB%2F1/slip", "Signed")
   now = Clock.now()
   Clock.now.answer_next(now)
