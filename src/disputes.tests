@@ -15,9 +15,9 @@ test "a dispute is found among others, with the details that are known" {
 
 test "a dispute has to be listed exactly once" {
   source = "{header}\nD1,red,1,2027-01-05\nD1,red,1,2027-02-05\n"
-  expect find(source, "D") fails LookupError.unknown("D")
-  expect find(source, "D1") fails LookupError.listed_twice("D1")
-  expect find("case,network\nD1,red\n", "D1") fails LookupError.no_id_column
+  expect find(source, "D") fails Mistake.unknown("D")
+  expect find(source, "D1") fails Mistake.listed_twice("D1")
+  expect find("case,network\nD1,red\n", "D1") fails Mistake.no_id_column
 }
 
 test "an opening date is never guessed" {
@@ -53,14 +53,14 @@ test "a dispute is the one row that has its id" (rows: List<Row>, wanted: Id) {
   }
 
   match matches {
-    [] => expect find(source, wanted.text) fails LookupError.unknown(_)
+    [] => expect find(source, wanted.text) fails Mistake.unknown(_)
     [_] if look_alike is some(other) and rows.any(row => row.id == other) =>
-      expect find(source, wanted.text) fails LookupError.differ_in_case(wanted.text, other.text)
+      expect find(source, wanted.text) fails Mistake.differ_in_case(wanted.text, other.text)
     [at] => {
       found = find(source, wanted.text)
       expect found.network == "net{at}" and found.reason_code == "code{at}"
     }
-    else => expect find(source, wanted.text) fails LookupError.listed_twice(_)
+    else => expect find(source, wanted.text) fails Mistake.listed_twice(_)
   }
 }
 
@@ -89,7 +89,7 @@ test "a dispute is found just if no other row would share its files on a disk th
   if sharing == [wanted] {
     expect find("{header}\n{rows}", wanted.id).id == wanted.id
   } else {
-    expect find("{header}\n{rows}", wanted.id) fails LookupError(_)
+    expect find("{header}\n{rows}", wanted.id) fails Mistake(_)
   }
 }
 

@@ -180,13 +180,12 @@ Options is cli.Cli { dispute as "DISPUTE" }
 // The ways that a run can end without queuing a letter. Each holds the message for the clerk.
 type Stop = not_queued(Text) | bad_setup(Text)
 
-const disputes_file: Path = "disputes.csv"
 const rules_file: Path = "rules.json"
 
 fn load_case(id: Str) -> Case {
   claim if succeeds {
     result.dispute.id == id
-      and last io.read_text(disputes_file, _) returned rows
+      and last io.read_text(disputes.file, _) returned rows
       and last disputes.find(rows, id) returned dispute
       and result.dispute == dispute
   }
@@ -202,19 +201,7 @@ fn load_case(id: Str) -> Case {
       and book.gives(result.dispute.network, result.dispute.reason_code, result.rules)
   }
 
-  dispute_rows = io.read_text(disputes_file) catch e { fail Stop.bad_setup(e.unquoted()) }
-  dispute = disputes.find(dispute_rows, id) catch e { fail Stop.bad_setup("disputes.csv: {e}") }
-
-  if not drafts.path(dispute).is_valid() {
-    fail Stop.bad_setup("disputes.csv has an id that can't be used: \"{id}\"")
-  }
-
-  // A mistyped year would remove the deadline. A network's calendar may be a day ahead of ours.
-  if time.days_between(calendar.today(), dispute.opened) > 1 {
-    mistake = "dispute {id} has the opening date {dispute.opened}, which is after tomorrow"
-    fail Stop.bad_setup("disputes.csv: {mistake}")
-  }
-
+  dispute = disputes.load(id)
   rules_json = io.read(rules_file) catch e { fail Stop.bad_setup(e.unquoted()) }
   rules = rulebook.parse(rules_json).requirements(dispute.network, dispute.reason_code) catch e {
     fail Stop.bad_setup("rules.json: {e}")
@@ -539,6 +526,7 @@ fn run(options: Options) -> u8 {
     return match failure {
       Stop(:not_queued(message)) => report(1, message)
       Stop(:bad_setup(message)) => report(2, message)
+      disputes.Mistake(mistake) => report(2, mistake.message())
       zone.UnknownZone(e) => report(2, "{e}")
       io.Error(e) => report(3, e.unquoted())
       folders.Unreachable(e) => report(3, e.message())
