@@ -40,19 +40,19 @@ pub fn Problem.message(self) -> Text {
 
 // The rules for a queued letter, in the words of the spec.
 pub spec fn is_complete(case: Case, text: Str) -> Bool {
-  every title in case.rules.reason.sections { supports(case, text.lines(), title) }
+  every title in case.rules.reason.sections { meets_section_rules(case, text.lines(), title) }
 }
 
-spec fn supports(case: Case, lines: [Str], title: Text) -> Bool {
-  letter.supplies(lines, title)
-    and if case.rules.reason.needs_exhibit.has(title) { letter.is_backed(lines, title) }
+spec fn meets_section_rules(case: Case, lines: [Str], title: Text) -> Bool {
+  letter.is_filled_everywhere(lines, title)
+    and if case.rules.reason.needs_exhibit.has(title) { letter.holds_citation(lines, title) }
 }
 
 // Each exhibit that's cited is there and isn't empty, and each one that's there is cited.
 pub spec fn matches_exhibits(text: Str, sizes: Sizes) -> Bool {
   (every name: Text {
-    if letter.cites(text.lines(), name) { sizes.get(name) is some(size) and size > 0 }
-  }) and every name, _ in sizes { letter.cites(text.lines(), name) }
+    if letter.cites_exhibit(text.lines(), name) { sizes.get(name) is some(size) and size > 0 }
+  }) and every name, _ in sizes { letter.cites_exhibit(text.lines(), name) }
 }
 
 pub spec fn size_of_all(names: [Text], sizes: Sizes) -> Int {
@@ -93,9 +93,9 @@ pub fn Case.missed_deadline(self, today: time.Date) -> time.Date? {
 
 fn section_problems(case: Case, lines: [Str]) -> List<Problem> {
   claim result.is_empty()
-    == every title in case.rules.reason.sections { supports(case, lines, title) }
+    == every title in case.rules.reason.sections { meets_section_rules(case, lines, title) }
 
-  var found = List<Problem>(), unbacked = List<Problem>()
+  var found = List<Problem>(), no_citations = List<Problem>()
   for title in case.rules.reason.sections {
     state = letter.section_state(lines, title)
     match state {
@@ -105,12 +105,12 @@ fn section_problems(case: Case, lines: [Str]) -> List<Problem> {
     }
 
     needs_citation = state is not :missing and case.rules.reason.needs_exhibit.has(title)
-    if needs_citation and not letter.section_cites(lines, title) {
-      unbacked.push(:no_citation(title))
+    if needs_citation and not letter.section_holds_citation(lines, title) {
+      no_citations.push(:no_citation(title))
     }
   }
 
-  found + unbacked
+  found + no_citations
 }
 
 fn exhibit_problems(cited: [Text], sizes: Sizes) -> List<Problem> {

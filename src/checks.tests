@@ -146,7 +146,7 @@ test "the exhibits' problems match a simple model" (
   folder: (FewBytes?, FewBytes?, FewBytes?),
   room: FewBytes,
 ) {
-  var sections = List<(Str, Bool)>(), backed = Set<Text>(), cited = List<Text>()
+  var sections = List<(Str, Bool)>(), with_citation = Set<Text>(), cited = List<Text>()
   var current: Str? = none
   for part in parts {
     if part.heads is some(title) {
@@ -158,7 +158,7 @@ test "the exhibits' problems match a simple model" (
     if part is :prose and current is not none { sections[sections.size - 1].1 = true }
     if part.cites is some(name) {
       cited.push_unique(name)
-      if current is some(title) { backed.add(title) }
+      if current is some(title) { with_citation.add(title) }
     }
   }
 
@@ -178,7 +178,7 @@ test "the exhibits' problems match a simple model" (
     if not is_needed { continue }
     case.rules.reason.needs_exhibit.insert(0, title)
     is_there = sections.any(section => section.0 == title)
-    if is_there and not backed.has(title) { expected.push(:no_citation(title)) }
+    if is_there and not with_citation.has(title) { expected.push(:no_citation(title)) }
   }
 
   var sizes: Sizes = Map(), total = text.size

@@ -12,6 +12,9 @@ pub const lost_character = "\u{fffd}"
 
 pub type SectionState = missing | empty | filled
 
+// What a section may hold.
+type Content = body | citation
+
 // The code points that show nothing. They're written out here, and the code mostly asks libraries.
 pub spec fn is_invisible(code: Int) -> Bool {
   is_space(code)
@@ -90,12 +93,21 @@ pub spec fn is_followed_by_body(lines: [Str], heading: Int) -> Bool {
   }
 }
 
+// A citation comes after this line, and before the next heading or sign-off.
+pub spec fn is_followed_by_citation(lines: [Str], heading: Int) -> Bool {
+  any citation in heading + 1..lines.size {
+    cited_name(lines[citation]) is not none and every between in heading + 1..=citation {
+      heading_title(lines[between]) is none and not lines[between].starts_with("Sincerely,")
+    }
+  }
+}
+
 pub spec fn has_heading(lines: [Str], title: Str) -> Bool {
   any at in 0..lines.size { heading_title(lines[at]) == title }
 }
 
 // The section is there, and has a body each time that it appears.
-pub spec fn supplies(lines: [Str], title: Str) -> Bool {
+pub spec fn is_filled_everywhere(lines: [Str], title: Str) -> Bool {
   has_heading(lines, title) and every at in 0..lines.size {
     if heading_title(lines[at]) == title { is_followed_by_body(lines, at) }
   }
@@ -113,13 +125,22 @@ fn ends_section(line: Str) -> Bool {
   heading_title(line) is not none or line.starts_with(sign_off)
 }
 
-fn has_body(lines: [Str], heading: Size) -> Bool {
+fn is_content(line: Str, content: Content) -> Bool {
+  match content {
+    :body => has_visible_text(line) and not line.starts_with(exhibit_mark)
+    :citation => cited_name(line) is not none
+  }
+}
+
+// Looks through the section that starts at this heading.
+fn is_followed_by(lines: [Str], heading: Size, content: Content) -> Bool {
   require heading < lines.size
-  claim result == is_followed_by_body(lines, heading)
+  claim if content is :body { result == is_followed_by_body(lines, heading) }
+  claim if content is :citation { result == is_followed_by_citation(lines, heading) }
 
   for at in heading + 1..lines.size {
     if ends_section(lines[at]) { return false }
-    if has_visible_text(lines[at]) and not lines[at].starts_with(exhibit_mark) { return true }
+    if is_content(lines[at], content) { return true }
   }
 
   false
@@ -127,12 +148,12 @@ fn has_body(lines: [Str], heading: Size) -> Bool {
 
 pub fn section_state(lines: [Str], title: Str) -> SectionState {
   claim (result is :missing) == not has_heading(lines, title)
-  claim (result is :filled) == supplies(lines, title)
+  claim (result is :filled) == is_filled_everywhere(lines, title)
 
   var state = SectionState.missing
   for at, line in lines {
     if heading_title(line) != title { continue }
-    if not has_body(lines, at) { return :empty }
+    if not is_followed_by(lines, at, :body) { return :empty }
     state = :filled
   }
 
@@ -153,7 +174,7 @@ pub fn filled_sections(lines: [Str]) -> List<Text> {
   for at, line in lines {
     invariant every title: Text { titles.has(title) == is_filled_before(lines, title, at) }
 
-    if heading_title(line) is some(title) and title != "" and has_body(lines, at) {
+    if heading_title(line) is some(title) and title != "" and is_followed_by(lines, at, :body) {
       titles.add(title)
     }
   }
@@ -161,46 +182,26 @@ pub fn filled_sections(lines: [Str]) -> List<Text> {
   titles.keys()
 }
 
-pub spec fn cites(lines: [Str], name: Str) -> Bool {
-  any at in 0..lines.size { cited_name(lines[at]) == name }
-}
-
-// A citation comes after this line, and before the next heading or sign-off.
-pub spec fn is_followed_by_citation(lines: [Str], heading: Int) -> Bool {
-  any citation in heading + 1..lines.size {
-    cited_name(lines[citation]) is not none and every between in heading + 1..=citation {
-      heading_title(lines[between]) is none and not lines[between].starts_with("Sincerely,")
-    }
-  }
-}
-
 // The section holds a citation, in at least one of the places where it appears.
-pub spec fn is_backed(lines: [Str], title: Str) -> Bool {
+pub spec fn holds_citation(lines: [Str], title: Str) -> Bool {
   any at in 0..lines.size {
     heading_title(lines[at]) == title and is_followed_by_citation(lines, at)
   }
 }
 
-fn has_citation(lines: [Str], heading: Size) -> Bool {
-  require heading < lines.size
-  claim result == is_followed_by_citation(lines, heading)
+pub fn section_holds_citation(lines: [Str], title: Str) -> Bool {
+  claim result == holds_citation(lines, title)
 
-  for at in heading + 1..lines.size {
-    if ends_section(lines[at]) { return false }
-    if cited_name(lines[at]) is not none { return true }
+  for at, line in lines {
+    if heading_title(line) == title and is_followed_by(lines, at, :citation) { return true }
   }
 
   false
 }
 
-pub fn section_cites(lines: [Str], title: Str) -> Bool {
-  claim result == is_backed(lines, title)
-
-  for at, line in lines {
-    if heading_title(line) == title and has_citation(lines, at) { return true }
-  }
-
-  false
+// The letter names this exhibit in a citation, in a section or outside one.
+pub spec fn cites_exhibit(lines: [Str], name: Str) -> Bool {
+  any at in 0..lines.size { cited_name(lines[at]) == name }
 }
 
 // The names that the lines before `end` cite, each where it first appears.
@@ -214,7 +215,7 @@ pub spec fn cited_before(lines: [Str], end: Int) -> [Text] {
 // Returns the names that are cited anywhere in the letter, in order of first citation.
 pub fn citations(lines: [Str]) -> List<Text> {
   claim result == cited_before(lines, lines.size)
-  claim every name: Text { result.has(name) == cites(lines, name) }
+  claim every name: Text { result.has(name) == cites_exhibit(lines, name) }
   claim every at in 0..result.size {
     every earlier in 0..at { result[earlier] != result[at] }
   }

@@ -95,7 +95,7 @@ spec fn records(submission: Submission, case: Case, text: Str, day: time.Date) -
 spec fn is_sendable(submission: Submission, case: Case) -> Bool {
   (every name: Text {
     submission.exhibits.any(exhibit => exhibit.name == name)
-      == letter.cites(submission.letter.lines(), name)
+      == letter.cites_exhibit(submission.letter.lines(), name)
   })
     and (every exhibit in submission.exhibits { exhibit.contents.size > 0 })
     and submission.letter.size + submission.exhibits.sum(exhibit => exhibit.contents.size)
