@@ -4,7 +4,6 @@
 import cli
 import exec
 import io
-import printf
 import shlex
 import sockets
 import system
@@ -13,11 +12,14 @@ import user
 import zone
 import ./calendar
 import ./checks { Case, Problem }
-import ./disputes
+import ./disputes { Dispute }
 import ./drafts
 import ./exhibits { Exhibit }
 import ./folders
+import ./messages { say }
+import ./questions
 import ./rulebook
+import ./stops { Stop }
 import ./submissions
 import ./template
 
@@ -33,7 +35,9 @@ claim before load_case(id) {
 
 // No other dispute's draft is touched, and the letter is checked and queued as that case.
 claim before drafts.revise(dispute, _) { last load_case returned case and case.dispute == dispute }
+
 claim before submissions.submit(submitted, _) { last load_case returned case and case == submitted }
+
 claim before check_draft(checked) { last load_case returned case and case == checked }
 
 // The editor opens on the kept draft. If there's none, it opens on what the clerk last wrote in
@@ -54,7 +58,7 @@ claim before template.build(given) { last load_case returned case and case == gi
 // The draft is read again after each edit and each question, since the clerk may have changed it.
 claim before drafts.revise(_, _) {
   (after drafts.revise returned _ { drafts.load called })
-    and after confirm returned _ { drafts.load called }
+    and after questions.confirm returned _ { drafts.load called }
 }
 
 spec fn asks_to_queue() -> Bool {
@@ -72,26 +76,24 @@ claim before submissions.submit(case, text) {
   }
 }
 
-spec fn typed_yes() -> Bool {
-  last io.read_stdin_line returned reply
-    and reply is some(typed)
-    and typed.utf8_lossy().trim().lower_ascii() is "y" | "yes"
-}
-
 // With --queue, nothing is queued unless the last question was this one, and the clerk typed a yes.
 claim before submissions.write(_, _) {
   if asks_to_queue() {
-    last confirm(question, _) returned true and question == "Queue it?" and typed_yes()
+    last questions.confirm(question, _) returned true
+      and question == "Queue it?"
+      and questions.typed_yes()
   }
 }
 
 // A dispute that opens after tomorrow gets no folder, no editor and no place in the queue.
-spec fn opens_by_tomorrow(dispute: disputes.Dispute) -> Bool {
+spec fn opens_by_tomorrow(dispute: Dispute) -> Bool {
   any calendar.today returned day { time.days_between(day, dispute.opened) <= 1 }
 }
 
 claim before drafts.lock(dispute) { opens_by_tomorrow(dispute) }
+
 claim before drafts.revise(dispute, _) { opens_by_tomorrow(dispute) }
+
 claim before submissions.submit(case, _) { opens_by_tomorrow(case.dispute) }
 
 spec fn asks_for_check() -> Bool {
@@ -127,7 +129,7 @@ spec fn was_found_open(case: Case) -> Bool {
 claim before drafts.revise(_, _) {
   last load_case returned case
     and was_found_open(case)
-    and (after confirm returned _ { was_found_open(case) })
+    and (after questions.confirm returned _ { was_found_open(case) })
     and after drafts.revise returned _ { was_found_open(case) }
 }
 
@@ -139,8 +141,9 @@ claim before submissions.write(_, _) {
 }
 
 claim before submissions.write(_, _) {
-  last load_case returned case
-    and after confirm returned _ { io.exists(submissions.answered_path(case)) returned false }
+  last load_case returned case and after questions.confirm returned _ {
+    io.exists(submissions.answered_path(case)) returned false
+  }
 }
 
 // A drive that's away seems to have no earlier answer and no exhibits. So nothing is queued unless
@@ -153,6 +156,7 @@ claim before submissions.write(_, _) {
 
 // Nor does any run get as far as the draft without such a look.
 claim before drafts.lock(_) { folders.check returned _ }
+
 claim before drafts.load(_) { folders.check returned _ }
 
 // A run tries to queue one letter at most.
@@ -176,9 +180,6 @@ data Options {
 } where not (check and queue), "--check and --queue can't be used together"
 
 Options is cli.Cli { dispute as "DISPUTE" }
-
-// The ways that a run can end without queuing a letter. Each holds the message for the clerk.
-type Stop = not_queued(Text) | bad_setup(Text)
 
 const rules_file: Path = "rules.json"
 
@@ -211,7 +212,7 @@ fn load_case(id: Str) -> Case {
 }
 
 // Saving a draft never replaces a queued letter or its copy, of this dispute or of any other.
-pub proof fn drafts_stay_out_of_the_queue(dispute: disputes.Dispute, case: Case) {
+pub proof fn drafts_stay_out_of_the_queue(dispute: Dispute, case: Case) {
   claim if drafts.path(dispute) returns draft and submissions.queued_path(case) returns queued {
     draft != queued
   }
@@ -219,78 +220,6 @@ pub proof fn drafts_stay_out_of_the_queue(dispute: disputes.Dispute, case: Case)
   claim if drafts.path(dispute) returns draft and submissions.answered_path(case) returns answered {
     draft != answered
   }
-}
-
-fn say(line: Str) { Console.print(printf.replace_control_chars(line)) }
-
-fn list_problems(problems: [Problem]) {
-  say("The letter can't be queued:")
-  for problem in problems { say("  - {problem.message()}") }
-}
-
-fn show_contents(status: Str, case: Case, submission: submissions.Submission) {
-  say("{status} ({submission.size()} of {case.rules.max_bytes} bytes), with:")
-  for title in submission.sections_supplied { say("  - {title}") }
-  for exhibit in submission.exhibits {
-    say("  - exhibit \"{exhibit.name}\" ({exhibit.contents.size} bytes)")
-  }
-}
-
-fn warn_of_no_copy(case: Case, cause: io.Error) {
-  file = submissions.answered_path(case)
-  warning = "the letter is queued, but its copy couldn't be saved as {file} ({cause.unquoted()}), "
-    + "so once it's sent, nothing stops a second answer"
-  Log.line("rebuttal: warning: {system.unquoted_line(warning)}")
-}
-
-// The end of input means no, or an unattended run would never stop.
-fn confirm(question: Str, enter_means_yes: Bool = true) -> Bool {
-  claim if succeeds and not enter_means_yes { result == typed_yes() }
-
-  choices = if enter_means_yes { "[Y/n]" } else { "[y/N]" }
-  loop {
-    io.write_stdout("{question} {choices} ")
-    reply = io.read_stdin_line(system.no_limit) else {
-      say("")
-      return false
-    }
-
-    match reply.utf8_lossy().trim().lower_ascii() {
-      "" => return enter_means_yes
-      "y" | "yes" => return true
-      "n" | "no" => return false
-      else => {}
-    }
-  }
-}
-
-// Adds where the clerk's text is, if there is any.
-fn not_queued(case: Case, why: Str) -> Stop {
-  draft = drafts.path(case.dispute)
-  :not_queued(if io.exists(draft) { "{why}; the draft is kept in {draft}" } else { why })
-}
-
-// Ends the run unless the clerk says yes. A drive can go away while the question waits.
-fn ask_to_go_on(case: Case, question: Str, enter_means_yes: Bool = true) {
-  if not confirm(question, enter_means_yes) { fail not_queued(case, "nothing was queued") }
-  folders.check()
-}
-
-fn changed_since_listed(case: Case, what: Str) -> Stop {
-  not_queued(case, "nothing was queued, since {what} was changed while the question waited")
-}
-
-fn stop_if_queued(case: Case) {
-  if submissions.is_queued(case) {
-    fail Stop.not_queued(
-      "dispute {case.dispute.id} is already queued, in {submissions.queued_path(case)}"
-    )
-  }
-}
-
-fn already_answered(case: Case) -> Stop {
-  file = submissions.answered_path(case)
-  :not_queued("dispute {case.dispute.id} is already answered, in {file}")
 }
 
 fn describe(status: exec.ExitStatus) -> Text {
@@ -306,16 +235,17 @@ fn edit_letter(case: Case, text: Str) -> Text {
   match drafts.revise(case.dispute, text) {
     :finished(written, backup) => {
       if backup is some(file) { say("The draft from before this edit is in {file}.") }
+
       written
     }
     :conflicted(backup) => {
       why = "nothing was queued, since the draft was changed while the editor was open"
-      fail not_queued(case, "{why}; that version is in {backup}")
+      fail stops.with_kept_draft(case, "{why}; that version is in {backup}")
     }
     :stopped(status, backup) => {
       var why = "nothing was queued, since the editor {describe(status)}"
       if backup is some(file) { why.add("; the text from before this edit is in {file}") }
-      fail not_queued(case, why)
+      fail stops.with_kept_draft(case, why)
     }
     :no_editor => fail Stop.bad_setup("set VISUAL or EDITOR to your editor's command")
   }
@@ -325,18 +255,18 @@ fn edit_letter(case: Case, text: Str) -> Text {
 fn hand_in(case: Case, text: Str, approved: [Exhibit]? = none) -> List<Problem>? {
   match submissions.submit(case, text, approved) {
     :queued(submission, copy_error) => {
-      if copy_error is some(cause) { warn_of_no_copy(case, cause) }
-      show_contents("Queued {submissions.queued_path(case)}", case, submission)
+      if copy_error is some(cause) { messages.warn_of_no_copy(case, cause) }
+      messages.show_contents("Queued {submissions.queued_path(case)}", case, submission)
       none
     }
     :refused(problems) => {
-      list_problems(problems)
+      messages.list_problems(problems)
       problems
     }
-    :exhibits_changed => fail changed_since_listed(case, "an exhibit")
+    :exhibits_changed => fail stops.changed_since_listed(case, "an exhibit")
     :already_answered => {
-      stop_if_queued(case)
-      fail already_answered(case)
+      stops.stop_if_queued(case)
+      fail stops.already_answered(case)
     }
   }
 }
@@ -353,10 +283,12 @@ fn edit_until_queued(case: Case, first_draft: Str) {
 
     text = edit_letter(case, text)
     problems = hand_in(case, text) else return
-    if problems.any(problem => problem is :late(_)) { fail not_queued(case, "nothing was queued") }
+    if problems.any(problem => problem is :late(_)) {
+      fail stops.with_kept_draft(case, "nothing was queued")
+    }
 
-    ask_to_go_on(case, "Reopen the draft?")
-    stop_if_closed(case)
+    questions.ask_to_go_on(case, "Reopen the draft?")
+    stops.stop_if_closed(case)
     text = drafts.load(case.dispute) else text
   }
 }
@@ -402,18 +334,8 @@ fn point_out_leftovers(case: Case) {
     say("A swap file has to be recovered by its editor first, as in: vim -r FILE")
   }
 
-  ask_to_go_on(case, "Go on without it?")
-  stop_if_closed(case)
-}
-
-fn stop_if_closed(case: Case) {
-  stop_if_queued(case)
-  if submissions.is_answered(case) { fail already_answered(case) }
-
-  // The deadline is checked again after the edit. Checking now saves writing a letter for nothing.
-  if case.missed_deadline(calendar.today()) is some(deadline) {
-    fail not_queued(case, Problem.late(deadline).message())
-  }
+  questions.ask_to_go_on(case, "Go on without it?")
+  stops.stop_if_closed(case)
 }
 
 // The dispute is this run's until the result is dropped.
@@ -423,7 +345,7 @@ fn open_dispute(case: Case) -> io.Lock {
     fail Stop.not_queued("dispute {id} is open in another run")
   }
 
-  stop_if_closed(case)
+  stops.stop_if_closed(case)
   point_out_leftovers(case)
   lock
 }
@@ -435,17 +357,19 @@ fn check_draft(case: Case) -> submissions.Submission? {
   }
 
   claim (succeeds and result is not none) == (submissions.review returned :ready(_))
-  claim if succeeds and result is some(listed) { show_contents("Ready", case, listed) returned _ }
+  claim if succeeds and result is some(listed) {
+    messages.show_contents("Ready", case, listed) returned _
+  }
 
   id = case.dispute.id
   text = drafts.load(case.dispute) else fail Stop.not_queued("dispute {id} has no draft")
   match submissions.review(case, text) {
     :ready(submission) => {
-      show_contents("Ready", case, submission)
+      messages.show_contents("Ready", case, submission)
       submission
     }
     :refused(problems) => {
-      list_problems(problems)
+      messages.list_problems(problems)
       none
     }
   }
@@ -454,31 +378,34 @@ fn check_draft(case: Case) -> submissions.Submission? {
 // Returns whether the kept draft was queued. The question may wait for hours, so the letter is
 // checked again after it, and the clerk's yes only covers what was listed.
 fn queue_draft(case: Case) -> Bool {
-  claim before confirm(_, _) {
-    submissions.review returned :ready(_) and show_contents returned _
+  claim before questions.confirm(_, _) {
+    submissions.review returned :ready(_) and messages.show_contents returned _
   }
 
   claim before submissions.write(_, queued) {
-    last show_contents("Ready", case, listed) returned _
+    last messages.show_contents("Ready", case, listed) returned _
       and queued.letter == listed.letter
       and queued.exhibits == listed.exhibits
   }
 
   // The draft, the exhibits and the date are all read again after the yes.
   claim before submissions.write(_, _) {
-    after confirm returned _ {
+    after questions.confirm returned _ {
       drafts.load called and exhibits.load called and calendar.today called
     }
   }
 
   // After a yes, the letter is handed in, or else the run says why not.
   claim if succeeds {
-    after confirm returned true { submissions.submit returned _ }
+    after questions.confirm returned true { submissions.submit returned _ }
   }
 
   listed = check_draft(case) else return false
-  ask_to_go_on(case, "Queue it?", enter_means_yes: false)
-  if drafts.load(case.dispute) != listed.letter { fail changed_since_listed(case, "the draft") }
+  questions.ask_to_go_on(case, "Queue it?", enter_means_yes: false)
+  if drafts.load(case.dispute) != listed.letter {
+    fail stops.changed_since_listed(case, "the draft")
+  }
+
   hand_in(case, listed.letter, listed.exhibits) is none
 }
 
@@ -498,7 +425,7 @@ fn run(options: Options) -> u8 {
       and drafts.ensure_backup never called
       and drafts.revise never called
       and submissions.submit never called
-      and confirm never called
+      and questions.confirm never called
   }
 
   // Of those four, --queue leaves out the one that opens the editor and saves drafts.
@@ -512,7 +439,7 @@ fn run(options: Options) -> u8 {
     folders.check()
     if options.check {
       // A check takes no lock, since a draft is saved whole.
-      stop_if_closed(case)
+      stops.stop_if_closed(case)
       return if check_draft(case) is none { 1 } else { 0 }
     }
 
