@@ -4,13 +4,13 @@
 import cli
 import exec
 import io
-import shlex
 import sockets
 import system
 import time
 import user
 import zone
 import ./calendar
+import ./cases
 import ./checks { Case, Problem }
 import ./disputes { Dispute }
 import ./drafts
@@ -18,7 +18,7 @@ import ./exhibits { Exhibit }
 import ./folders
 import ./messages { say }
 import ./questions
-import ./rulebook
+import ./recovery
 import ./stops { Stop }
 import ./submissions
 import ./template
@@ -29,16 +29,18 @@ claim before run(given) {
 }
 
 // The only case that's loaded is the one that the clerk named.
-claim before load_case(id) {
+claim before cases.load(id) {
   any cli.read<Options>(_, _, _, _, _) returned options { options.dispute == id }
 }
 
 // No other dispute's draft is touched, and the letter is checked and queued as that case.
-claim before drafts.revise(dispute, _) { last load_case returned case and case.dispute == dispute }
+claim before drafts.revise(dispute, _) { last cases.load returned case and case.dispute == dispute }
 
-claim before submissions.submit(submitted, _) { last load_case returned case and case == submitted }
+claim before submissions.submit(submitted, _) {
+  last cases.load returned case and case == submitted
+}
 
-claim before check_draft(checked) { last load_case returned case and case == checked }
+claim before check_draft(checked) { last cases.load returned case and case == checked }
 
 // The editor opens on the kept draft. If there's none, it opens on what the clerk last wrote in
 // this run, and only on the template if there's neither.
@@ -53,7 +55,7 @@ claim before drafts.revise(dispute, text) {
     }
 }
 
-claim before template.build(given) { last load_case returned case and case == given }
+claim before template.build(given) { last cases.load returned case and case == given }
 
 // The draft is read again after each edit and each question, since the clerk may have changed it.
 claim before drafts.revise(_, _) {
@@ -127,7 +129,7 @@ spec fn was_found_open(case: Case) -> Bool {
 // No edit can help a dispute that's late or answered, so the editor only opens after a look that
 // came after every earlier edit and question.
 claim before drafts.revise(_, _) {
-  last load_case returned case
+  last cases.load returned case
     and was_found_open(case)
     and (after questions.confirm returned _ { was_found_open(case) })
     and after drafts.revise returned _ { was_found_open(case) }
@@ -136,12 +138,12 @@ claim before drafts.revise(_, _) {
 // A letter is only queued if answered/ was found to have none for its dispute after the editor
 // closed and the last question was answered, since another machine may have answered meanwhile.
 claim before submissions.write(_, _) {
-  last load_case returned case
+  last cases.load returned case
     and after drafts.revise returned _ { io.exists(submissions.answered_path(case)) returned false }
 }
 
 claim before submissions.write(_, _) {
-  last load_case returned case and after questions.confirm returned _ {
+  last cases.load returned case and after questions.confirm returned _ {
     io.exists(submissions.answered_path(case)) returned false
   }
 }
@@ -180,36 +182,6 @@ data Options {
 } where not (check and queue), "--check and --queue can't be used together"
 
 Options is cli.Cli { dispute as "DISPUTE" }
-
-const rules_file: Path = "rules.json"
-
-fn load_case(id: Str) -> Case {
-  claim if succeeds {
-    result.dispute.id == id
-      and last io.read_text(disputes.file, _) returned rows
-      and last disputes.find(rows, id) returned dispute
-      and result.dispute == dispute
-  }
-
-  // An id that can't name a folder is a mistake in the list, and mustn't be left for the disk to
-  // refuse.
-  claim if succeeds { drafts.path(result.dispute).is_valid() }
-
-  // The rules are those of the dispute's own network and reason code.
-  claim if succeeds {
-    last io.read(rules_file, _) returned source
-      and last rulebook.parse(source) returned book
-      and book.gives(result.dispute.network, result.dispute.reason_code, result.rules)
-  }
-
-  dispute = disputes.load(id)
-  rules_json = io.read(rules_file) catch e { fail Stop.bad_setup(e.unquoted()) }
-  rules = rulebook.parse(rules_json).requirements(dispute.network, dispute.reason_code) catch e {
-    fail Stop.bad_setup("rules.json: {e}")
-  }
-
-  Case { dispute, rules }
-}
 
 // Saving a draft never replaces a queued letter or its copy, of this dispute or of any other.
 pub proof fn drafts_stay_out_of_the_queue(dispute: Dispute, case: Case) {
@@ -293,51 +265,6 @@ fn edit_until_queued(case: Case, first_draft: Str) {
   }
 }
 
-// vim writes straight to the draft, so that the working copy stays as the swap file needs it, and
-// the steps can be taken again. The working copy may hold saved text, so it's only put aside.
-fn explain_recovery(swap: drafts.SwapFile, draft: Path, backup: Path?) {
-  swap_file = shlex.quote(swap.file.display())
-  working_copy = shlex.quote(swap.working_copy.display())
-  save_and_quit = shlex.quote("wq! {draft.display().replace("%", `\%`)}")
-
-  say("To make the newest swap file's text the draft, answer no and run:")
-  if backup is some(file) and not io.exists(swap.working_copy) {
-    say("    cp {file} {working_copy}")
-  }
-
-  say("    vim -r {swap_file} -c {save_and_quit}")
-  if backup is some(file) { say("The draft as it is now has a copy in {file}.") }
-  say("Once you've seen that {draft} is whole, or if you don't need that text, run:")
-  say("    rm {swap_file}")
-  say("    mv {working_copy} {working_copy}.bak")
-  say("Then run this again, for any other file that's listed.")
-}
-
-// This asks first, because an editor would hide the message until the work had been done again.
-fn point_out_leftovers(case: Case) {
-  // The advice is to replace the draft, with text that may be older or cut short.
-  claim before say(_) { drafts.ensure_backup(case.dispute) returned _ }
-
-  leftovers = drafts.leftovers(case.dispute)
-  if leftovers.is_empty() { return }
-
-  backup = drafts.ensure_backup(case.dispute)
-  draft = drafts.path(case.dispute)
-  say("An interrupted run left text that may be newer than the draft:")
-  for file in leftovers { say("  - {file}") }
-
-  recoverable = drafts.swap_files(case.dispute).filter(swap => swap.is_vims)
-  if recoverable.max_by(swap => swap.modified) is some(newest) {
-    explain_recovery(newest, draft, backup)
-  } else {
-    say("To work from it, move it to {draft}. If you don't need it, delete it.")
-    say("A swap file has to be recovered by its editor first, as in: vim -r FILE")
-  }
-
-  questions.ask_to_go_on(case, "Go on without it?")
-  stops.stop_if_closed(case)
-}
-
 // The dispute is this run's until the result is dropped.
 fn open_dispute(case: Case) -> io.Lock {
   id = case.dispute.id
@@ -346,7 +273,7 @@ fn open_dispute(case: Case) -> io.Lock {
   }
 
   stops.stop_if_closed(case)
-  point_out_leftovers(case)
+  recovery.point_out_leftovers(case)
   lock
 }
 
@@ -435,7 +362,7 @@ fn run(options: Options) -> u8 {
   claim after drafts.save(_, _, text) failed _ { Console.print(text) called }
 
   {
-    case = load_case(options.dispute)
+    case = cases.load(options.dispute)
     folders.check()
     if options.check {
       // A check takes no lock, since a draft is saved whole.
