@@ -23,17 +23,19 @@ pub fn open_dispute(case: Case) -> io.Lock {
   lock
 }
 
-// Returns none if the letter was queued, or else its problems, which have been listed.
-fn hand_in(case: Case, text: Str, approved: [Exhibit]? = none) -> List<Problem>? {
+type Handover = queued | refused(List<Problem>)
+
+// Queues the letter or lists its problems, and ends the run if something else holds it back.
+fn hand_in(case: Case, text: Str, approved: [Exhibit]? = none) -> Handover {
   match submissions.submit(case, text, approved) {
     :queued(submission, copy_error) => {
       if copy_error is some(cause) { messages.warn_of_no_copy(case, cause) }
       messages.show_contents("Queued {submissions.queued_path(case)}", case, submission)
-      none
+      :queued
     }
     :refused(problems) => {
       messages.list_problems(problems)
-      problems
+      :refused(problems)
     }
     :exhibits_changed => fail stops.changed_since_listed(case, "an exhibit")
     :already_answered => {
@@ -83,7 +85,7 @@ pub fn edit_until_queued(case: Case, first_draft: Str) {
     invariant not (submissions.write returned _) and drafts.save never failed
 
     text = edit_letter(case, text)
-    problems = hand_in(case, text) else return
+    :refused(problems) = hand_in(case, text) else return
     if problems.any(problem => problem is :late(_)) {
       fail stops.with_kept_draft(case, "nothing was queued")
     }
@@ -94,29 +96,26 @@ pub fn edit_until_queued(case: Case, first_draft: Str) {
   }
 }
 
-// Lists what the kept draft would be queued as, and returns that, or lists its problems.
-pub fn check_draft(case: Case) -> submissions.Submission? {
+// Lists what the kept draft would be queued as, or else its problems.
+pub fn check_draft(case: Case) -> submissions.Verdict {
   claim before submissions.review(reviewed, text) {
     reviewed == case and last drafts.load(case.dispute) returned draft and draft == text
   }
 
-  claim (succeeds and result is not none) == (submissions.review returned :ready(_))
-  claim if succeeds and result is some(listed) {
+  claim (succeeds and result is :ready(_)) == (submissions.review returned :ready(_))
+  claim if succeeds and result is :ready(listed) {
     messages.show_contents("Ready", case, listed) returned _
   }
 
   id = case.dispute.id
   text = drafts.load(case.dispute) else fail Stop.not_queued("dispute {id} has no draft")
-  match submissions.review(case, text) {
-    :ready(submission) => {
-      messages.show_contents("Ready", case, submission)
-      submission
-    }
-    :refused(problems) => {
-      messages.list_problems(problems)
-      none
-    }
+  verdict = submissions.review(case, text)
+  match verdict {
+    :ready(submission) => messages.show_contents("Ready", case, submission)
+    :refused(problems) => messages.list_problems(problems)
   }
+
+  verdict
 }
 
 // Returns whether the kept draft was queued. The question may wait for hours, so the letter is
@@ -144,11 +143,11 @@ pub fn queue_draft(case: Case) -> Bool {
     after questions.confirm returned true { submissions.submit returned _ }
   }
 
-  listed = check_draft(case) else return false
+  :ready(listed) = check_draft(case) else return false
   questions.ask_to_go_on(case, "Queue it?", enter_means_yes: false)
   if drafts.load(case.dispute) != listed.letter {
     fail stops.changed_since_listed(case, "the draft")
   }
 
-  hand_in(case, listed.letter, listed.exhibits) is none
+  hand_in(case, listed.letter, listed.exhibits) is :queued
 }

@@ -223,7 +223,7 @@ fn run(options: Options) -> u8 {
     if options.check {
       // A check takes no lock, since a draft is saved whole.
       stops.stop_if_closed(case)
-      return if flows.check_draft(case) is none { 1 } else { 0 }
+      return if flows.check_draft(case) is :ready(_) { 0 } else { 1 }
     }
 
     _lock = flows.open_dispute(case)
