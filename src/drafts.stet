@@ -1,10 +1,11 @@
 // The clerk's drafts. Each dispute has a folder in drafts/, which the editor's working copy shares.
 import exec
+
 import file_details
 import io
-import system
 import user
 import ./disputes { Dispute }
+import ./draft_files { SwapFile }
 import ./folders
 import ./letter
 
@@ -17,9 +18,6 @@ pub type Revision =
 
 // Holds the edited text, of which there may be no other copy.
 pub data NotSaved { text: Text, cause: io.Error }
-
-// A swap file holds only changes. Its editor reads the rest from the working copy, as it last was.
-pub data SwapFile { file: Path, working_copy: Path, is_vims: Bool, modified: system.FileTime }
 
 fn folder(dispute: Dispute) -> Path {
   // A Path's bytes have /./ before a name that comes from data. An id such as .. gives a path that
@@ -75,6 +73,8 @@ pub fn load(dispute: Dispute) -> Text? {
   io.read_text(path(dispute)) catch io.Error { reason: :missing, .. } { none }
 }
 
+pub fn list(dispute: Dispute) -> draft_files.Listing { draft_files.list(folder(dispute)) }
+
 // Saves what the clerk made of `shown`. The draft is copied first if it has changed meanwhile, or
 // if the new text has lost characters that the draft may still have.
 fn save(dispute: Dispute, shown: Str, text: Str) -> Revision {
@@ -113,7 +113,7 @@ fn back_up(dispute: Dispute) -> Path {
 
   var number = 1
   loop {
-    backup: Path = "{folder(dispute)}/letter.md.{number}"
+    backup: Path = "{folder(dispute)}/{draft_files.backup_name(number)}"
     if not io.exists(backup) {
       file_details.copy_new(path(dispute), backup)
       return backup
@@ -137,17 +137,19 @@ pub fn ensure_backup(dispute: Dispute) -> Path? {
   if not io.exists(path(dispute)) { return none }
 
   draft = io.read(path(dispute))
-  for entry in io.list(folder(dispute)) {
-    is_backup =
-      entry.name.strip_prefix("letter.md.") is some(number) and number.to_u64() is not none
-    if is_backup and entry.stat.kind is :file and entry.stat.size == draft.size {
-      backup: Path = "{folder(dispute)}/{entry.name}"
+  for earlier in list(dispute).backups {
+    if earlier.size == draft.size {
+      backup: Path = "{folder(dispute)}/{earlier.name}"
       if io.read(backup) == draft { return backup }
     }
   }
 
   back_up(dispute)
 }
+
+// Paths have no `==`, and two that were built from different pieces can differ in their hidden /./
+// markers, which `display` leaves out. These are all in one folder, so their spelling is enough.
+fn is_same_path(one: Path, other: Path) -> Bool { one.display() == other.display() }
 
 // An editor that crashed or ran out of space may have left only a part of the letter.
 // The working copy is private, so renaming it would shut other clerks out of the draft.
@@ -168,58 +170,13 @@ fn keep_working_copy(dispute: Dispute, working_copy: Path) -> Path? {
     io.sync(working_copy)
     backup = if io.exists(path(dispute)) { back_up(dispute) } else { none }
     io.save(path(dispute), io.read(working_copy))
-    if not swap_files(dispute).any(swap => is_same(swap.working_copy, working_copy)) {
+    if not list(dispute).swap_files.any(swap => is_same_path(swap.working_copy, working_copy)) {
       io.remove(working_copy)
     }
 
     backup
   })
 }
-
-// Editors name a rescue file after the working copy, as in .NAME.md.swp or NAME.md.save. The backup
-// that some leave after every save holds nothing new.
-fn is_leftover(name: Str) -> Bool {
-  name.contains(".md")
-    and not name.trim_prefix(".").trim_prefix("#").starts_with("letter.md")
-    and not name.ends_with("~")
-    and not name.ends_with(".bak")
-}
-
-// Returns the working copies and rescue files that an interrupted run left. One may be newer than
-// the draft, or may be cut short, so only the clerk can choose between them.
-pub fn leftovers(dispute: Dispute) -> List<Path> {
-  var found = List<Path>()
-  for entry in io.list(folder(dispute)) {
-    if entry.stat.kind is :file and is_leftover(entry.name) {
-      found.push("{folder(dispute)}/{entry.name}")
-    }
-  }
-
-  found
-}
-
-// Returns the leftovers that are named as vim's .NAME.md.swp and Kate's .NAME.md.kate-swp are.
-pub fn swap_files(dispute: Dispute) -> List<SwapFile> {
-  var found = List<SwapFile>()
-  for entry in io.list(folder(dispute)) {
-    if entry.stat.kind is not :file or not is_leftover(entry.name) { continue }
-
-    (hidden_name, some(extension)) = entry.name.cut_last('.') else continue
-    name = hidden_name.strip_prefix(".") else continue
-    if name.ends_with(".md") and extension.contains("sw") {
-      found.push(SwapFile {
-        file: "{folder(dispute)}/{entry.name}",
-        working_copy: "{folder(dispute)}/{name}",
-        is_vims: extension.starts_with("sw"),
-        modified: entry.stat.modified,
-      })
-    }
-  }
-
-  found
-}
-
-fn is_same(one: Path, other: Path) -> Bool { one.display() == other.display() }
 
 // `user.any_editor` removes its working copy. This puts that back if the editor has left a swap
 // file. The `earlier` ones were made against other text.
@@ -231,8 +188,8 @@ fn restore_working_copy(dispute: Dispute, earlier: [SwapFile], text: Str) {
   claim never uses files except [files.read, io.save_private]
 
   as_cleanup(() => {
-    for swap in swap_files(dispute) {
-      is_new = not earlier.any(other => is_same(other.file, swap.file))
+    for swap in list(dispute).swap_files {
+      is_new = not earlier.any(other => is_same_path(other.file, swap.file))
       if is_new and not io.exists(swap.working_copy) { io.save_private(swap.working_copy, text) }
     }
   })
@@ -241,9 +198,12 @@ fn restore_working_copy(dispute: Dispute, earlier: [SwapFile], text: Str) {
 // Opens the text in the clerk's editor, and keeps whatever they saved as the draft, even if the
 // run is canceled meanwhile.
 pub fn revise(dispute: Dispute, text: Str) -> Revision {
+  // The editor is opened once, on this text and in this dispute's folder.
   claim user.any_editor.calls.size <= 1
-  claim user.any_editor called or (fails and swap_files failed _)
+  claim user.any_editor called or (fails and list failed _)
   claim before user.any_editor(shown, place, _) { shown == text and place == folder(dispute) }
+
+  // What the editor leaves is always kept, nothing else is, and no failure to keep it is hidden.
   claim before save(owner, _, written) {
     owner == dispute and user.any_editor(_, _, _) returned :saved(written)
   }
@@ -255,9 +215,10 @@ pub fn revise(dispute: Dispute, text: Str) -> Revision {
   claim after user.any_editor(_, _, _) returned :saved(written) { save(_, _, written) called }
   claim after user.any_editor(_, _, _) returned :draft_left(_, _) { keep_working_copy called }
   claim if succeeds { keep_working_copy never failed and save never failed }
-  claim if succeeds and result is :finished(written, _) { save(_, _, written) returned _ }
+
+  // A finished letter is the text that the editor saved, and is now the draft.
   claim if succeeds and result is :finished(written, _) {
-    user.any_editor(_, _, _) returned :saved(written)
+    user.any_editor(_, _, _) returned :saved(written) and save(_, _, written) returned _
   }
 
   claim if succeeds {
@@ -298,7 +259,7 @@ pub fn revise(dispute: Dispute, text: Str) -> Revision {
     restore_working_copy,
   ]
 
-  earlier = swap_files(dispute)
+  earlier = list(dispute).swap_files
   match user.any_editor(text, folder(dispute), ".md") {
     :saved(written) => {
       revision = save(dispute, text, written)

@@ -58,7 +58,6 @@ fn edit_letter(case: Case, text: Str) -> Text {
   match drafts.revise(case.dispute, text) {
     :finished(written, backup) => {
       if backup is some(file) { say("The draft from before this edit is in {file}.") }
-
       written
     }
     :conflicted(backup) => {

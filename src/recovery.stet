@@ -2,6 +2,7 @@
 import io
 import shlex
 import ./checks { Case }
+import ./draft_files { SwapFile }
 import ./drafts
 import ./messages { say }
 import ./questions
@@ -9,9 +10,11 @@ import ./stops
 
 // vim writes straight to the draft, so that the working copy stays as the swap file needs it, and
 // the steps can be taken again. The working copy may hold saved text, so it's only put aside.
-fn explain_recovery(swap: drafts.SwapFile, draft: Path, backup: Path?) {
+fn explain_recovery(swap: SwapFile, draft: Path, backup: Path?) {
   swap_file = shlex.quote(swap.file.display())
   working_copy = shlex.quote(swap.working_copy.display())
+
+  // An id such as CB/1 puts a % in the path, which vim would replace with the open file's name.
   save_and_quit = shlex.quote("wq! {draft.display().replace("%", `\%`)}")
 
   say("To make the newest swap file's text the draft, answer no and run:")
@@ -32,15 +35,15 @@ pub fn point_out_leftovers(case: Case) {
   // The advice is to replace the draft, with text that may be older or cut short.
   claim before say(_) { drafts.ensure_backup(case.dispute) returned _ }
 
-  leftovers = drafts.leftovers(case.dispute)
-  if leftovers.is_empty() { return }
+  listing = drafts.list(case.dispute)
+  if listing.leftovers.is_empty() { return }
 
   backup = drafts.ensure_backup(case.dispute)
   draft = drafts.path(case.dispute)
   say("An interrupted run left text that may be newer than the draft:")
-  for file in leftovers { say("  - {file}") }
+  for file in listing.leftovers { say("  - {file}") }
 
-  recoverable = drafts.swap_files(case.dispute).filter(swap => swap.is_vims)
+  recoverable = listing.swap_files.filter(swap => swap.editor is :vim)
   if recoverable.max_by(swap => swap.modified) is some(newest) {
     explain_recovery(newest, draft, backup)
   } else {
