@@ -23,6 +23,7 @@ fn folder(dispute: Dispute) -> Path {
   // A Path's bytes have /./ before a name that comes from data. An id such as .. gives a path that
   // isn't valid, and no file operation accepts one.
   claim if result.is_valid() { result.bytes == "drafts/./" + dispute.id.url_coded() }
+  claim dispute.id.url_coded().percent_decoded(false) == some(dispute.id.bytes)
 
   "{folders.drafts}/{dispute.file_name()}"
 }

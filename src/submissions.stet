@@ -221,8 +221,12 @@ pub fn submit(case: Case, text: Str, approved: [Exhibit]? = none) -> Outcome {
 
   // This comes last, since a drive that has gone away seems to have no exhibits and no answer.
   folders.check()
-  contents = write(queued_path(case), submission)
-  prove not (io.save_new(answered_path(case), _, _) returned _)
+  queued = queued_path(case)
+  prove io.save_new never called
+  prove if answered_path(case) returns answered { answered != queued }
+  contents = write(queued, submission)
+  prove every io.save_new(target, _, _) returned _ { target == queued }
+  prove if answered_path(case) returns answered { not (io.save_new(answered, _, _) returned _) }
   keep_copy(case, contents) catch cause { return :queued(submission, cause) }
   :queued(submission, none)
 }
