@@ -132,8 +132,9 @@ fn is_content(line: Str, content: Content) -> Bool {
   }
 }
 
-// Looks through the section that starts at this heading.
-fn is_followed_by(lines: [Str], heading: Size, content: Content) -> Bool {
+// Looks through the section that starts at this heading. This is inline so that each caller gets a
+// loop for its own kind of content, which is faster on a long letter.
+inline fn is_followed_by(lines: [Str], heading: Size, content: Content) -> Bool {
   require heading < lines.size
   claim if content is :body { result == is_followed_by_body(lines, heading) }
   claim if content is :citation { result == is_followed_by_citation(lines, heading) }
